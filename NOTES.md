@@ -1,0 +1,25 @@
+# Notes
+
+## Open questions about the spec
+- **Which run gives a benchmark its tolerance?** A tolerance belongs to a run, and several runs may
+  touch a benchmark. It gets the tightest of them. So one very short run makes both its ends hard
+  to confirm.
+- **What if several sets tie for largest?** None is preferred. A benchmark that's in all of them is
+  confirmed, one that's in none is disturbed, and one that's in some is unsettled.
+- **What does "dropping it changes nothing" cover?** The verdicts of the other benchmarks, as the
+  spec's longer sentence says. Their residuals may shift, and so may which of them are held. To drop
+  a benchmark is to ignore its published height, and its runs still count.
+- **How are runs weighted?** By 1 / (length × the square of the order's standard factor). The
+  surveyor's own tolerances don't enter, since "the observations alone fix the shape".
+- **Which orders are there?** First, second and third, whose standard factors are 4, 8 and 12 mm
+  per √km.
+
+## Rules that must always hold
+1. The observations alone fix the shape, by least squares. No published height or tolerance bends it.
+2. A tolerance is the order's factor times the root of the run's length, rounded up to a whole
+   micrometre, and a height agrees exactly when its residual is no larger than that.
+3. Every benchmark in the agreeing set agrees with the shape, and no larger set does.
+4. A benchmark is never called confirmed or disturbed if an equally large set says otherwise.
+5. Dropping a benchmark that is held fixed changes no other verdict.
+6. Retiring a benchmark removes the runs that touch it and no others, so no run ever refers to a
+   mark that's gone.
