@@ -1,0 +1,144 @@
+// The benchmarks, and the leveling runs between them.
+import idmap { Groups, Id, IdMap, NamedIdMap }
+import ./tolerance { Height, Length, Order }
+
+// A new mark, or a junction of runs, has no published height.
+pub data Benchmark { published: Height? }
+
+// What one run measured. `rise` is the height of its end, less the height of its start.
+pub data Observation { rise: Height, length: Length, order: Order }
+
+pub type Network {
+  marks: NamedIdMap<Text, Benchmark> = NamedIdMap.new(),
+  runs: IdMap<Observation> = IdMap.new(),
+  starts: Groups<Benchmark, Observation> = Groups.new(),
+  ends: Groups<Benchmark, Observation> = Groups.new(),
+}
+  // Every run joins two different marks, and both are still there.
+  claim @starts.joins(@marks.by_id, @runs) and @ends.joins(@marks.by_id, @runs)
+  claim every run: Id<Observation> {
+    if @runs.has(run) {
+      @starts.owner_of(run) is some(start) and @ends.owner_of(run) is some(end) and start != end
+    }
+  }
+
+// Why a change was refused. Each case holds the name that's at fault.
+pub type Refusal = duplicate_mark(Text) | unknown_mark(Text) | same_ends(Text)
+
+pub fn Network.new() -> Network { Network {} }
+
+pub fn Network.add_benchmark(edit self, name: Str, published: Height?) {
+  claim fails == ((old @marks).find(name) is not none)
+  claim if fails { identical(self, old self) }
+
+  _ = @marks.add(name, Benchmark { published }) else fail Refusal.duplicate_mark(name)
+}
+
+// Both marks have to be there already, so that a misspelled name can't quietly start a new one.
+pub fn Network.add_run(edit self, from: Str, to: Str, observation: Observation) {
+  claim fails == (from == to or (old @marks).find(from) is none or (old @marks).find(to) is none)
+  claim if fails { identical(self, old self) }
+
+  start = @find(from)
+  end = @find(to)
+  if start == end { fail Refusal.same_ends(from) }
+
+  run = @runs.add(observation)
+  @starts.put(start, run)
+  @ends.put(end, run)
+}
+
+fn Network.find(self, name: Str) -> Id<Benchmark> {
+  @marks.find(name) else fail Refusal.unknown_mark(name)
+}
+
+spec fn Network.touches(self, run: Id<Observation>, mark: Id<Benchmark>) -> Bool {
+  @starts.owner_of(run) == mark or @ends.owner_of(run) == mark
+}
+
+// True if `run` has the same ends and the same observation in both networks.
+spec fn Network.has_same_run(self, other: Network, run: Id<Observation>) -> Bool {
+  @runs.get(run) == other.runs.get(run)
+    and @starts.owner_of(run) == other.starts.owner_of(run)
+    and @ends.owner_of(run) == other.ends.owner_of(run)
+}
+
+// Removes a benchmark, and the runs that touch it.
+pub fn Network.retire(edit self, name: Str) {
+  claim fails == ((old @marks).find(name) is none)
+  claim if fails { identical(self, old self) }
+  claim @marks.find(name) is none
+  claim if (old @marks).find(name) is some(retired) {
+    every mark: Id<Benchmark> {
+      mark == retired or @marks.get(mark) == (old @marks).get(mark)
+    }
+  }
+
+  claim if (old @marks).find(name) is some(retired) {
+    every run: Id<Observation> {
+      if (old self).touches(run, retired) {
+        not @runs.has(run)
+      } else {
+        @has_same_run(old self, run)
+      }
+    }
+  }
+
+  mark = @find(name)
+  touching = @starts.members_of(mark) + @ends.members_of(mark)
+  for done, run in touching {
+    invariant identical(@marks, old @marks)
+    invariant every other: Id<Observation> {
+      if touching[..done].has(other) {
+        not @runs.has(other) and @starts.owner_of(other) is none and @ends.owner_of(other) is none
+      } else {
+        @has_same_run(old self, other)
+      }
+    }
+
+    _ = @starts.remove_member(run)
+    _ = @ends.remove_member(run)
+    _ = @runs.remove(run)
+  }
+
+  _ = @marks.remove(mark)
+}
+
+// A network as plain lists, for computing with. The marks are sorted by name, and each run leads
+// from an earlier mark to a later one. The runs are sorted too, so neither the order in which
+// things were added nor the direction of a run can change how a sum is rounded.
+pub data Listing { marks: List<ListedMark>, runs: List<ListedRun> }
+pub data ListedMark { name: Text, published: Height? }
+
+// `from` and `to` are positions in the listing's marks.
+pub data ListedRun { from: Size, to: Size, observation: Observation } where from < to
+
+pub fn Network.listing(self) -> Listing {
+  ids = @marks.by_id.ids().sorted_by(id => @marks.name_of(id)[..])
+  var marks = List<ListedMark>(), positions = Map<Id<Benchmark>, Size>()
+  for position, id in ids {
+    marks.push(ListedMark { name: @marks.name_of(id), published: @marks.at(id).published })
+    positions[id] = position
+  }
+
+  var runs = List<ListedRun>()
+  for run in @runs.ids() {
+    start = @starts.owner_of(run) else panic("every run has a start")
+    end = @ends.owner_of(run) else panic("every run has an end")
+    runs.push(forward_run(positions[start], positions[end], @runs.at(run)))
+  }
+
+  runs.sort_by(ListedRun { from, to, observation } => {
+    (from, to, observation.rise, observation.length, Int(observation.order))
+  })
+
+  Listing { marks, runs }
+}
+
+fn forward_run(start: Size, end: Size, observation: Observation) -> ListedRun {
+  require start != end
+
+  if start < end { return ListedRun { from: start, to: end, observation } }
+  reversed = Observation { ..observation, rise: -observation.rise }
+  ListedRun { from: end, to: start, observation: reversed }
+}

@@ -1,0 +1,72 @@
+fn rising(rise: Height) -> Observation { Observation { rise, length: 1, order: :first } }
+
+fn triangle() -> Network {
+  var network = Network()
+  for name in ["C", "A", "B"] { network.add_benchmark(name, 100) }
+  network.add_run("A", "B", rising(1))
+  network.add_run("B", "C", rising(2))
+  network.add_run("C", "A", rising(-3))
+  network
+}
+
+fn Network.run_names(self) -> List<Text> {
+  listing = @listing()
+  listing.runs.map(run => {
+    "{listing.marks[run.from].name}{listing.marks[run.to].name} {run.observation.rise.units}"
+  })
+}
+
+test "a listing is sorted, and turns runs to lead forward" {
+  expect triangle().listing().marks.map(mark => mark.name) == ["A", "B", "C"]
+  expect triangle().run_names() == ["AB 1000000", "AC 3000000", "BC 2000000"]
+}
+
+test "a refused change leaves the network as it was" {
+  var network = triangle()
+  expect network.add_benchmark("A", none) fails :duplicate_mark("A")
+  expect network.add_run("A", "X", rising(1)) fails :unknown_mark("X")
+  expect network.add_run("Y", "A", rising(1)) fails :unknown_mark("Y")
+  expect network.add_run("A", "A", rising(0)) fails :same_ends("A")
+  expect network.retire("a") fails :unknown_mark("a")
+  expect network.listing() == triangle().listing()
+}
+
+test "a mark that's set again under a retired name has none of the old runs" {
+  var network = triangle()
+  network.retire("B")
+  expect network.add_run("A", "B", rising(1)) fails :unknown_mark("B")
+  network.add_benchmark("B", none)
+  expect network.run_names() == ["AC 3000000"]
+}
+
+type Name = a | b | c | d
+type Step = add(Name) | level(Name, Name, Height) | retire(Name)
+
+test "a network agrees with two plain lists" (steps: List<Step>) {
+  var network = Network(), names = List<Text>(), runs = List<(Text, Text, Height)>()
+  for step in [:add(:c), :add(:a), :add(:b)] + steps {
+    match step {
+      :add(mark) => {
+        network.add_benchmark(mark.name, none) catch _ { expect names.has(mark.name) }
+        names.push_unique(mark.name)
+      }
+      :level(from, to, rise) => {
+        network.add_run(from.name, to.name, rising(rise)) catch _ {
+          expect from == to or not names.has(from.name) or not names.has(to.name)
+          continue
+        }
+
+        is_forward = from.name < to.name
+        runs.push(if is_forward { (from.name, to.name, rise) } else { (to.name, from.name, -rise) })
+      }
+      :retire(mark) => {
+        network.retire(mark.name) catch _ { expect not names.has(mark.name) }
+        names.retain(name => name != mark.name)
+        runs.retain(((from, to, _)) => from != mark.name and to != mark.name)
+      }
+    }
+
+    expect network.listing().marks.map(mark => mark.name) == names.sorted()
+    expect network.run_names() == runs.sorted().map(((from, to, rise)) => "{from}{to} {rise.units}")
+  }
+}
