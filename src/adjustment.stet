@@ -1,0 +1,119 @@
+// The free adjustment: the heights that fit the runs best, by least squares, with no mark held.
+//
+// It takes marks out one at a time, and replaces the runs that meet at each with equivalent links
+// between its neighbors (the star-mesh transform). That's Gaussian elimination of the normal
+// equations, in a form that never subtracts one weight from another, so it stays accurate when very
+// short runs meet very long ones. Taking the mark with the fewest links first keeps it sparse.
+import ./network { ListedRun, Observation }
+
+// Runs say nothing about the height between marks that they don't connect, so each connected part
+// of a network has a shape of its own.
+pub data Part { marks: List<AdjustedMark> }
+
+// `micrometres` is the height above the part's first mark. That mark isn't held: moving it moves
+// the whole part, and changes no difference.
+pub data AdjustedMark { position: Size, micrometres: Int }
+
+// All that's known about the rise from one mark to another. Links in parallel simply add up.
+data Link { weight: F64 = 0.0, weighted_rise: F64 = 0.0 }
+
+// A mark that was taken out, and the links that it had then, by the position of their far ends.
+data Star { center: Size, links: List<(Size, Link)> }
+
+// Returns the parts in order of their first marks, each with its marks in order.
+pub fn adjust(mark_count: Size, runs: [ListedRun]) -> List<Part> {
+  require every run in runs { run.to < mark_count }
+
+  // The last mark to be taken out of a part had no links left. It's the root of the others.
+  var heights = List.filled(mark_count, 0.0)
+  var roots = List.filled_by(mark_count, position => position)
+  for star in reverse eliminate(links_of(mark_count, runs)) {
+    (neighbor, _) = star.links.first() else continue
+    roots[star.center] = roots[neighbor]
+    heights[star.center] = star.center_height(heights)
+  }
+
+  var members = Map<Int, List<Size>>()
+  for position, root in roots { members.get_or_insert(root, []).push(position) }
+  members.map((_, positions) => part_of(positions, heights))
+}
+
+// A run's variance grows with its length, and with the square of its order's standard factor.
+fn weight_of(observation: Observation) -> F64 {
+  factor = F64(observation.order.standard_factor)
+  1.0 / (factor * factor * F64(observation.length))
+}
+
+fn links_of(mark_count: Size, runs: [ListedRun]) -> List<Map<Size, Link>> {
+  var links = List.filled(mark_count, Map<Size, Link>())
+  for run in runs {
+    weight = weight_of(run.observation)
+    weighted_rise = weight * F64(run.observation.rise.units)
+    connect(edit links, run.from, run.to, Link { weight, weighted_rise })
+  }
+
+  links
+}
+
+fn connect(edit links: List<Map<Size, Link>>, from: Size, to: Size, link: Link) {
+  edit forward = links[from].get_or_insert(to, Link {})
+  forward.weight += link.weight
+  forward.weighted_rise += link.weighted_rise
+
+  edit back = links[to].get_or_insert(from, Link {})
+  back.weight += link.weight
+  back.weighted_rise -= link.weighted_rise
+}
+
+// Takes out every mark, and returns them in that order.
+fn eliminate(take links: List<Map<Size, Link>>) -> List<Star> {
+  var stars = List<Star>(), is_out = List.filled(links.size, false)
+
+  // A mark is queued again whenever its links change, and its older entries are skipped.
+  var queue = Heap.of(List.filled_by(links.size, at => (links[at].size, at)), (a, b) => a < b)
+  while queue.pop((a, b) => a < b) is some((link_count, center)) {
+    if is_out[center] or link_count != links[center].size { continue }
+    is_out[center] = true
+
+    star = Star { center, links: replace(edit links[center], Map()).map((to, link) => (to, link)) }
+    star.add_mesh(edit links)
+    for (neighbor, _) in star.links {
+      _ = links[neighbor].swap_remove(center)
+      queue.push((links[neighbor].size, neighbor), (a, b) => a < b)
+    }
+
+    stars.push(star)
+  }
+
+  stars
+}
+
+fn Star.weight(self) -> F64 { @links.sum(((_, link)) => link.weight) }
+
+// Links each pair of neighbors as the center did.
+fn Star.add_mesh(self, edit links: List<Map<Size, Link>>) {
+  total = @weight()
+  for at, (from, a) in @links {
+    for (to, b) in @links[..at] {
+      weight = a.weight * b.weight / total
+      weighted_rise = (a.weight * b.weighted_rise - b.weight * a.weighted_rise) / total
+      connect(edit links, from, to, Link { weight, weighted_rise })
+    }
+  }
+}
+
+// Returns the weighted mean of the heights that the neighbors give the center.
+fn Star.center_height(self, heights: [F64]) -> F64 {
+  @links.sum(((to, link)) => link.weight * heights[to] - link.weighted_rise) / @weight()
+}
+
+fn part_of(positions: [Size], heights: [F64]) -> Part {
+  origin = heights[positions[0]]
+  marks = positions.map(position => {
+    micrometres = (heights[position] - origin).round().to_int()
+      else panic("an adjusted height is no more than the rises add up to")
+    AdjustedMark { position, micrometres }
+  })
+
+  Part { marks }
+}

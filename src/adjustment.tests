@@ -1,0 +1,108 @@
+import big { Integer }
+import ./tolerance { Height, Length, Order }
+
+fn run(from: Size, to: Size, rise: Height, length: Length = 1, order: Order = :first) -> ListedRun {
+  ListedRun { from, to, observation: Observation { rise, length, order } }
+}
+
+fn shape(mark_count: Size, runs: [ListedRun]) -> List<List<(Int, Int)>> {
+  adjust(mark_count, runs)
+    .map(part => part.marks.map(mark => (Int(mark.position), mark.micrometres)))
+}
+
+test "a loop's misclosure is shared out by length" {
+  loop_runs = [run(0, 1, 1, 1), run(1, 2, 1, 2), run(0, 2, 2.006, 3)]
+  expect shape(3, loop_runs) == [[(0, 0), (1, 1_001_000), (2, 2_003_000)]]
+}
+
+test "a first-order run counts for nine of the third order" {
+  expect shape(2, [run(0, 1, 1), run(0, 1, 1.01, order: :third)]) == [[(0, 0), (1, 1_001_000)]]
+}
+
+test "marks that no runs connect are in separate parts" {
+  expect shape(0, []).is_empty()
+  expect shape(5, [run(1, 4, -2), run(0, 3, 1)])
+    == [[(0, 0), (3, 1_000_000)], [(1, 0), (4, -2_000_000)], [(2, 0)]]
+}
+
+test "a long line of the steepest runs loses no micrometre" {
+  runs = List.filled_by(2000, at => run(at, at + 1, 19_999.999999, 0.7))
+  expect shape(2001, runs)[0] == List.filled_by(2001, at => (at, at * 19_999_999_999))
+}
+
+// Along a fan, the links between far marks get so weak that their weights reach zero.
+test "a fan of short runs with a rim of long ones keeps its shape" {
+  spokes = List.filled_by(300, at => run(at, 300, Height.units(300 - at), 0.000001))
+  rim = List.filled_by(299, at => run(at, at + 1, 0.000001, 40_000, :third))
+  expect shape(301, spokes + rim + [run(0, 299, 0.000299, 40_000, :third)])
+    == [List.filled_by(301, at => (at, at))]
+}
+
+// The model solves the normal equations in whole numbers, by Cramer's rule.
+
+const model_marks = 5
+type Mark = Int where 0 <= it < model_marks
+data Leveled { a: Mark, b: Mark, observation: Observation }
+
+fn determinant(rows: [List<Integer>]) -> Integer {
+  top = rows.first() else return Integer.from_int(1)
+  var total = Integer.from_int(0)
+  for column, entry in top {
+    term = entry.mul(determinant(rows[1..].map(row => row[..column] + row[column + 1..])))
+    total = if column % 2 == 0 { total.add(term) } else { total.sub(term) }
+  }
+
+  total
+}
+
+fn variance(observation: Observation) -> Int {
+  observation.length.units * match observation.order {
+    :first => 1
+    :second => 4
+    :third => 9
+  }
+}
+
+// Returns each mark's height above mark 0 in nanometres, or none if they aren't all connected.
+fn exact_heights(runs: [ListedRun]) -> List<Int>? {
+  var scale = Integer.from_int(1)
+  for each_run in runs { scale = scale.mul_int(variance(each_run.observation)) }
+
+  zeros = List.filled(model_marks, Integer.from_int(0))
+  var normal = List.filled(model_marks, zeros), sums = copy zeros
+  for ListedRun { from, to, observation } in runs {
+    weight = try scale.div_rounded(Integer.from_int(variance(observation)), :down)
+    for (near, far, sign) in [(from, to, -1), (to, from, 1)] {
+      normal[near][near] = normal[near][near].add(weight)
+      normal[near][far] = normal[near][far].sub(weight)
+      sums[near] = sums[near].add(weight.mul_int(sign * observation.rise.units * 1000))
+    }
+  }
+
+  reduced = normal[1..].map(row => copy row[1..])
+  var heights: List<Int> = [0]
+  for column in 0..reduced.size {
+    var replaced = copy reduced
+    for row in 0..reduced.size { replaced[row][column] = sums[row + 1] }
+    height = try determinant(replaced).div_rounded(determinant(reduced), :half_even)
+    heights.push(height.to_int() else panic("five marks span less than 100 km"))
+  }
+
+  heights
+}
+
+test "each height is the exact solution, to the nearest micrometre" (leveled: [Leveled; 12]) {
+  runs = leveled
+    .filter(each_run => each_run.a != each_run.b)
+    .map(Leveled { a, b, observation } => ListedRun { from: min(a, b), to: max(a, b), observation })
+  parts = adjust(model_marks, runs)
+  exact = exact_heights(runs)
+  expect (parts.size == 1) == (exact is not none)
+
+  // Within a nanometre of half way, either neighbor will do.
+  if exact is some(nanometres) {
+    for mark in parts[0].marks {
+      expect (mark.micrometres * 1000 - nanometres[mark.position]).abs() <= 501
+    }
+  }
+}
