@@ -1,0 +1,134 @@
+// Finds the largest set of published heights that agree with a shape, and judges each height by it.
+//
+// A shape has no height of its own, so it may be shifted up or down as a whole. Each published
+// height agrees with one range of shifts, and a largest set is where the most ranges overlap.
+// Everything here is in whole micrometres.
+part agreement_proofs
+
+// This leaves room to add and subtract a few of them.
+pub type Offset = Int where -(1 << 60) <= it <= 1 << 60
+type Shift = Int where -(1 << 61) <= it <= 1 << 61
+
+// How a benchmark is tied to the shape. `offset` is its published height less its adjusted one.
+pub data Tie { offset: Offset, tolerance: u32 }
+
+pub type Verdict = confirmed | disturbed | unsettled
+
+// The rules, as the claims state them.
+
+spec fn fits(tie: Tie, shift: Int) -> Bool { -tie.tolerance <= tie.offset - shift <= tie.tolerance }
+
+spec fn support(ties: [Tie], shift: Int) -> Int { ties.count(tie => fits(tie, shift)) }
+
+spec fn is_largest(ties: [Tie], shift: Int) -> Bool {
+  every other: Int { support(ties, other) <= support(ties, shift) }
+}
+
+// Any height agrees with itself, so it takes two to confirm one.
+spec fn is_confirmed(ties: [Tie], tie: Tie) -> Bool {
+  every shift: Int {
+    if is_largest(ties, shift) { fits(tie, shift) and support(ties, shift) >= 2 }
+  }
+}
+
+spec fn is_disturbed(ties: [Tie], tie: Tie) -> Bool {
+  every shift: Int {
+    if is_largest(ties, shift) { not fits(tie, shift) }
+  }
+}
+
+fn Tie.lowest_shift(self) -> Shift { @offset - @tolerance }
+fn Tie.highest_shift(self) -> Shift { @offset + @tolerance }
+
+fn Tie.agrees(self, shift: Shift) -> Bool {
+  claim result == fits(self, shift)
+
+  (@offset - shift).abs() <= @tolerance
+}
+
+// A shift, and how many ties agree with it.
+data Candidate { shift: Shift, size: Size }
+
+// A shift can be lowered to the start of some tie's range without losing a tie, so those starts are
+// the only shifts to try.
+fn candidates_of(ties: [Tie]) -> List<Candidate> {
+  claim are_candidates(ties, result)
+
+  ties.map(tie => {
+    shift = tie.lowest_shift()
+    Candidate { shift, size: ties.count(other => other.agrees(shift)) }
+  })
+}
+
+// The sets that tie for largest, each as a shift that just its members agree with.
+data Leaders { size: Size, shifts: List<Shift> }
+
+fn leaders_of(ties: [Tie], candidates: [Candidate]) -> Leaders {
+  proved require ties.size > 0 and are_candidates(ties, candidates)
+  claim are_leaders(ties, result)
+
+  size = candidates.map(candidate => candidate.size).max() else panic("there's a tie")
+  shifts = candidates.filter(candidate => candidate.size == size).map(candidate => candidate.shift)
+  leaders = Leaders { size, shifts }
+  proof largest_candidates_lead(ties, candidates, leaders)
+  leaders
+}
+
+fn verdict_of(ties: [Tie], leaders: Leaders, tie: Tie) -> Verdict {
+  proved require are_leaders(ties, leaders) and ties.has(tie)
+  claim (result == :confirmed) == is_confirmed(ties, tie)
+  claim (result == :disturbed) == is_disturbed(ties, tie)
+
+  if not leaders.shifts.any(shift => tie.agrees(shift)) { return :disturbed }
+  if leaders.size >= 2 and leaders.shifts.all(shift => tie.agrees(shift)) { return :confirmed }
+  :unsettled
+}
+
+// Returns the middle of the range that's shared by all the ties that agree with `shift`. That
+// leaves the most room between their residuals and their tolerances.
+fn centered(ties: [Tie], shift: Shift) -> Shift {
+  claim is_within(ties, shift, result)
+
+  members = ties.filter(tie => tie.agrees(shift))
+  low = members.map(tie => tie.lowest_shift()).max() else panic("a largest set has a member")
+  high = members.map(tie => tie.highest_shift()).min() else panic("a largest set has a member")
+  (low + high).floor_div(2)
+}
+
+// `residual` is the published height less the shifted shape's.
+pub data Standing { verdict: Verdict, residual: Int, agrees: Bool }
+
+// The ties whose standing `agrees` are the agreeing set. If several sets tie for largest, it's the
+// one with the lowest shift.
+pub data Agreement { shift: Int, standings: List<Standing> }
+
+// Returns a standing for each tie, in the same order.
+pub fn search(ties: [Tie]) -> Agreement {
+  require ties.size > 0
+  claim result.standings.size == ties.size
+  claim is_largest(ties, result.shift)
+  claim every at, standing in result.standings {
+    standing.residual == ties[at].offset - result.shift
+      and standing.agrees == (standing.residual.abs() <= ties[at].tolerance)
+      and (standing.verdict == :confirmed) == is_confirmed(ties, ties[at])
+      and (standing.verdict == :disturbed) == is_disturbed(ties, ties[at])
+  }
+
+  // Nobody is shown a residual that contradicts its verdict.
+  claim every standing in result.standings {
+    standing.verdict != if standing.agrees { :disturbed } else { :confirmed }
+  }
+
+  leaders = leaders_of(ties, candidates_of(ties))
+  lowest = leaders.shifts.min() else panic("some set is largest")
+  shift = centered(ties, lowest)
+  proof subset_is_no_larger(ties, lowest, shift)
+
+  standings = ties.map(tie => Standing {
+    verdict: verdict_of(ties, leaders, tie),
+    residual: tie.offset - shift,
+    agrees: tie.agrees(shift),
+  })
+
+  Agreement { shift, standings }
+}
