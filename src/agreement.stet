@@ -37,6 +37,19 @@ spec fn is_disturbed(ties: [Tie], tie: Tie) -> Bool {
   }
 }
 
+spec fn without(ties: [Tie], dropped: Int) -> [Tie] { ties[..dropped] + ties[dropped + 1..] }
+
+spec fn has_same_verdict(before: [Tie], after: [Tie], tie: Tie) -> Bool {
+  is_confirmed(after, tie) == is_confirmed(before, tie)
+    and is_disturbed(after, tie) == is_disturbed(before, tie)
+}
+
+spec fn dropping_changes_nothing(ties: [Tie], dropped: Int) -> Bool {
+  every at, tie in ties {
+    at == dropped or has_same_verdict(ties, without(ties, dropped), tie)
+  }
+}
+
 fn Tie.lowest_shift(self) -> Shift { @offset - @tolerance }
 fn Tie.highest_shift(self) -> Shift { @offset + @tolerance }
 
@@ -84,6 +97,50 @@ fn verdict_of(ties: [Tie], leaders: Leaders, tie: Tie) -> Verdict {
   :unsettled
 }
 
+// Returns the shifts of the rivals: the sets that are one short of the largest, and have a
+// disturbed tie. If a confirmed tie outside one were dropped, that set would draw level with the
+// largest.
+fn rivals_of(ties: [Tie], candidates: [Candidate], leaders: Leaders) -> List<Shift> {
+  proved require are_candidates(ties, candidates) and are_leaders(ties, leaders)
+  claim lists_rivals(ties, leaders.size, result)
+
+  disturbed = ties.filter(tie => verdict_of(ties, leaders, tie) == :disturbed)
+  prove every tie in disturbed { ties.has(tie) and is_disturbed(ties, tie) }
+  prove every tie in ties {
+    if is_disturbed(ties, tie) { disturbed.has(tie) }
+  }
+
+  var rivals = List<Shift>()
+  for done, Candidate { shift, size } in candidates {
+    invariant lists_rival_candidates(ties, leaders.size, candidates[..done], rivals)
+
+    is_close = size == leaders.size - 1 and disturbed.any(tie => tie.agrees(shift))
+    prove is_close == is_rival(ties, leaders.size, shift)
+    if is_close { rivals.push(shift) }
+  }
+
+  proof candidates_cover_rivals(ties, candidates, leaders, rivals)
+  rivals
+}
+
+// Decides what dropping a confirmed tie would do, without searching again for each one.
+fn can_drop(ties: [Tie], leaders: Leaders, rivals: [Shift], at: Size) -> Bool {
+  proved require at < ties.size and is_confirmed(ties, ties[at])
+  proved require are_leaders(ties, leaders) and lists_rivals(ties, leaders.size, rivals)
+  claim result == dropping_changes_nothing(ties, at)
+
+  proof effect_of_dropping(ties, leaders, at)
+  if not rivals.all(shift => ties[at].agrees(shift)) { return false }
+  if leaders.size > 2 { return true }
+
+  // Half of a pair confirms nothing, so no other tie may be relying on this one.
+  for other, tie in ties {
+    if other != at and verdict_of(ties, leaders, tie) == :confirmed { return false }
+  }
+
+  true
+}
+
 // Returns the middle of the range that's shared by all the ties that agree with `shift`. That
 // leaves the most room between their residuals and their tolerances.
 fn centered(ties: [Tie], shift: Shift) -> Shift {
@@ -96,7 +153,7 @@ fn centered(ties: [Tie], shift: Shift) -> Shift {
 }
 
 // `residual` is the published height less the shifted shape's.
-pub data Standing { verdict: Verdict, residual: Int, agrees: Bool }
+pub data Standing { verdict: Verdict, residual: Int, agrees: Bool, is_held: Bool }
 
 // The ties whose standing `agrees` are the agreeing set. If several sets tie for largest, it's the
 // one with the lowest shift.
@@ -114,20 +171,27 @@ pub fn search(ties: [Tie]) -> Agreement {
       and (standing.verdict == :disturbed) == is_disturbed(ties, ties[at])
   }
 
+  claim every at, standing in result.standings {
+    standing.is_held == (is_confirmed(ties, ties[at]) and dropping_changes_nothing(ties, at))
+  }
+
   // Nobody is shown a residual that contradicts its verdict.
   claim every standing in result.standings {
     standing.verdict != if standing.agrees { :disturbed } else { :confirmed }
   }
 
-  leaders = leaders_of(ties, candidates_of(ties))
+  candidates = candidates_of(ties)
+  leaders = leaders_of(ties, candidates)
+  rivals = rivals_of(ties, candidates, leaders)
   lowest = leaders.shifts.min() else panic("some set is largest")
   shift = centered(ties, lowest)
   proof subset_is_no_larger(ties, lowest, shift)
 
-  standings = ties.map(tie => Standing {
-    verdict: verdict_of(ties, leaders, tie),
-    residual: tie.offset - shift,
-    agrees: tie.agrees(shift),
+  standings = List.filled_by(ties.size, at => {
+    tie = ties[at]
+    verdict = verdict_of(ties, leaders, tie)
+    is_held = verdict == :confirmed and can_drop(ties, leaders, rivals, at)
+    Standing { verdict, residual: tie.offset - shift, agrees: tie.agrees(shift), is_held }
   })
 
   Agreement { shift, standings }

@@ -25,6 +25,24 @@ test "sets of equal size leave unsettled the ties that they differ on" {
 
 test "a height can't confirm itself" { expect verdicts(ties_at([7])) == [:unsettled] }
 
+fn held(ties: [Tie]) -> List<Bool> { search(ties).standings.map(each => each.is_held) }
+
+test "a pair is confirmed, but it takes a third to hold one" {
+  expect held(ties_at([0, 1])) == [false, false]
+  expect held(ties_at([0, 1, 2])) == [true, true, true]
+}
+
+test "nothing is held when a separate set is only one short" {
+  expect held(ties_at([0, 0, 0, 50, 50])) == [false, false, false, false, false]
+  expect held(ties_at([0, 0, 0, 0, 50, 50])) == [true, true, true, true, false, false]
+}
+
+test "the ties that keep a disturbed one out aren't held" {
+  ties = ties_at([0, 0, 3, 3, 6])
+  expect verdicts(ties) == [:confirmed, :confirmed, :confirmed, :confirmed, :disturbed]
+  expect held(ties) == [false, false, true, true, false]
+}
+
 // The model tries every subset of a few small ties, at every shift.
 
 type SmallOffset = Int where -8 <= it <= 8
@@ -59,4 +77,13 @@ test "the search agrees with trying every subset" (small: SmallTies) {
   expect verdicts(ties) == model_verdicts(ties)
   expect largest_subsets(ties)
     .has(List.filled_by(ties.size, at => at).filter(at => standings[at].agrees))
+}
+
+test "a tie is held just if it's confirmed and dropping it changes no verdict" (small: SmallTies) {
+  ties = small.map(tie => Tie { offset: tie.offset, tolerance: tie.tolerance })
+  before = model_verdicts(ties)
+  expect held(ties) == List.filled_by(ties.size, at => {
+    before[at] == :confirmed
+      and model_verdicts(ties[..at] + ties[at + 1..]) == before[..at] + before[at + 1..]
+  })
 }

@@ -8,6 +8,13 @@ spec fn is_within(ties: [Tie], inner: Int, outer: Int) -> Bool {
   }
 }
 
+// True if one of `shifts` has the same agreeing ties as `shift`.
+spec fn has_set_of(ties: [Tie], shifts: [Shift], shift: Int) -> Bool {
+  any listed in shifts {
+    is_within(ties, shift, listed) and is_within(ties, listed, shift)
+  }
+}
+
 spec fn are_candidates(ties: [Tie], candidates: [Candidate]) -> Bool {
   candidates.size == ties.size and every at, candidate in candidates {
     candidate.shift == ties[at].offset - ties[at].tolerance
@@ -21,11 +28,7 @@ spec fn are_leaders(ties: [Tie], leaders: Leaders) -> Bool {
     and (every shift: Int { support(ties, shift) <= leaders.size })
     and (every leader in leaders.shifts { support(ties, leader) == leaders.size })
     and every shift: Int {
-      if support(ties, shift) == leaders.size {
-        any leader in leaders.shifts {
-          is_within(ties, shift, leader) and is_within(ties, leader, shift)
-        }
-      }
+      if support(ties, shift) == leaders.size { has_set_of(ties, leaders.shifts, shift) }
     }
 }
 
@@ -78,12 +81,177 @@ proof fn largest_candidates_lead(ties: [Tie], candidates: [Candidate], leaders: 
   }
 
   prove every shift: Int {
-    if support(ties, shift) == leaders.size {
-      any leader in leaders.shifts {
-        is_within(ties, shift, leader) and is_within(ties, leader, shift)
+    if support(ties, shift) == leaders.size { has_set_of(ties, leaders.shifts, shift) }
+  } by {
+    a_candidate_covers(ties, candidates, shift)
+  }
+}
+
+spec fn is_rival(ties: [Tie], largest_size: Int, shift: Int) -> Bool {
+  support(ties, shift) == largest_size - 1
+    and any tie in ties { fits(tie, shift) and is_disturbed(ties, tie) }
+}
+
+spec fn lists_rivals(ties: [Tie], largest_size: Int, rivals: [Shift]) -> Bool {
+  (every rival in rivals { is_rival(ties, largest_size, rival) }) and every shift: Int {
+    if is_rival(ties, largest_size, shift) { has_set_of(ties, rivals, shift) }
+  }
+}
+
+spec fn lists_rival_candidates(
+  ties: [Tie],
+  largest_size: Int,
+  candidates: [Candidate],
+  rivals: [Shift],
+) -> Bool {
+  (every rival in rivals { is_rival(ties, largest_size, rival) })
+    and every candidate in candidates {
+      if is_rival(ties, largest_size, candidate.shift) { rivals.has(candidate.shift) }
+    }
+}
+
+// The candidate that covers a rival has its disturbed tie, so it isn't largest, and adds no tie.
+proof fn candidates_cover_rivals(
+  ties: [Tie],
+  candidates: [Candidate],
+  leaders: Leaders,
+  rivals: [Shift],
+) {
+  require are_candidates(ties, candidates), are_leaders(ties, leaders)
+  require lists_rival_candidates(ties, leaders.size, candidates, rivals)
+  claim lists_rivals(ties, leaders.size, rivals)
+
+  prove every shift: Int {
+    if is_rival(ties, leaders.size, shift) { has_set_of(ties, rivals, shift) }
+  } by {
+    covering = candidates[last_to_start(ties, shift)].shift
+    subset_is_no_larger(ties, shift, covering)
+    prove not is_largest(ties, covering)
+    prove is_rival(ties, leaders.size, covering)
+  }
+}
+
+spec fn is_in_every_rival(ties: [Tie], largest_size: Int, tie: Tie) -> Bool {
+  every shift: Int {
+    if is_rival(ties, largest_size, shift) { fits(tie, shift) }
+  }
+}
+
+proof fn support_without(ties: [Tie], dropped: Int, shift: Int) {
+  require 0 <= dropped < ties.size
+  claim support(without(ties, dropped), shift)
+    == support(ties, shift) - Int(fits(ties[dropped], shift))
+}
+
+// A confirmed tie is in every largest set, so without it they're one smaller, and still largest.
+proof fn largest_without(ties: [Tie], leaders: Leaders, dropped: Int) {
+  require 0 <= dropped < ties.size, are_leaders(ties, leaders), is_confirmed(ties, ties[dropped])
+  claim every shift: Int {
+    is_largest(without(ties, dropped), shift)
+      == (support(without(ties, dropped), shift) == leaders.size - 1)
+  }
+
+  prove every shift: Int { support(without(ties, dropped), shift) <= leaders.size - 1 } by {
+    support_without(ties, dropped, shift)
+  }
+
+  support_without(ties, dropped, leaders.shifts[0])
+}
+
+// A set that draws level, and isn't a rival, is only an old largest set less the dropped tie. Each
+// of its ties reaches some leader, and so reaches the leader that's nearest to `shift`.
+proof fn no_new_set_leads(ties: [Tie], leaders: Leaders, dropped: Int, shift: Int) {
+  require 0 <= dropped < ties.size, are_leaders(ties, leaders), is_confirmed(ties, ties[dropped])
+  require support(ties, shift) == leaders.size - 1, not fits(ties[dropped], shift)
+  require not is_rival(ties, leaders.size, shift)
+  claim any leader in leaders.shifts {
+    every at, tie in ties { at == dropped or fits(tie, shift) == fits(tie, leader) }
+  }
+
+  rest = without(ties, dropped)
+  nearest =
+    (if shift > ties[dropped].offset { leaders.shifts.max() } else { leaders.shifts.min() }) else 0
+  prove leaders.shifts.has(nearest)
+  prove every leader in leaders.shifts { fits(ties[dropped], leader) }
+  prove every tie in ties {
+    if fits(tie, shift) {
+      any leader in leaders.shifts { fits(tie, leader) }
+    }
+  }
+
+  prove is_within(ties, shift, nearest)
+  support_without(ties, dropped, shift)
+  support_without(ties, dropped, nearest)
+  subset_is_no_larger(rest, shift, nearest)
+  prove every at, tie in ties {
+    at == dropped or rest[if at < dropped { at } else { at - 1 }] == tie
+  }
+}
+
+// With no rival to draw level, the largest sets are the old ones, less the dropped tie.
+proof fn verdict_without(ties: [Tie], leaders: Leaders, dropped: Int, at: Int) {
+  require 0 <= dropped < ties.size, are_leaders(ties, leaders), is_confirmed(ties, ties[dropped])
+  require 0 <= at < ties.size, at != dropped, is_in_every_rival(ties, leaders.size, ties[dropped])
+  claim is_disturbed(without(ties, dropped), ties[at]) == is_disturbed(ties, ties[at])
+  claim is_confirmed(without(ties, dropped), ties[at])
+    == (is_confirmed(ties, ties[at]) and leaders.size > 2)
+
+  rest = without(ties, dropped)
+  largest_without(ties, leaders, dropped)
+  prove every shift: Int {
+    if is_largest(ties, shift) { is_largest(rest, shift) }
+  } by {
+    support_without(ties, dropped, shift)
+  }
+
+  prove every shift: Int {
+    if is_largest(rest, shift) {
+      any old_shift: Int {
+        is_largest(ties, old_shift) and fits(ties[at], shift) == fits(ties[at], old_shift)
       }
     }
   } by {
-    a_candidate_covers(ties, candidates, shift)
+    support_without(ties, dropped, shift)
+    if is_largest(rest, shift) and not fits(ties[dropped], shift) {
+      no_new_set_leads(ties, leaders, dropped, shift)
+    }
+  }
+
+  prove is_largest(ties, leaders.shifts[0])
+}
+
+// A rival that lacks the dropped tie draws level, and its disturbed tie is disturbed no longer.
+proof fn a_rival_draws_level(ties: [Tie], leaders: Leaders, dropped: Int, shift: Int) {
+  require 0 <= dropped < ties.size, are_leaders(ties, leaders), is_confirmed(ties, ties[dropped])
+  require is_rival(ties, leaders.size, shift), not fits(ties[dropped], shift)
+  claim not dropping_changes_nothing(ties, dropped)
+
+  largest_without(ties, leaders, dropped)
+  support_without(ties, dropped, shift)
+}
+
+proof fn effect_of_dropping(ties: [Tie], leaders: Leaders, dropped: Int) {
+  require 0 <= dropped < ties.size, are_leaders(ties, leaders), is_confirmed(ties, ties[dropped])
+  claim dropping_changes_nothing(ties, dropped)
+    == (is_in_every_rival(ties, leaders.size, ties[dropped])
+      and (leaders.size > 2
+        or every at, tie in ties { at == dropped or not is_confirmed(ties, tie) }))
+
+  if is_in_every_rival(ties, leaders.size, ties[dropped]) {
+    prove every at, tie in ties {
+      at == dropped
+        or has_same_verdict(ties, without(ties, dropped), tie)
+          == (leaders.size > 2 or not is_confirmed(ties, tie))
+    } by {
+      if at != dropped { verdict_without(ties, leaders, dropped, at) }
+    }
+  } else {
+    prove every shift: Int {
+      if is_rival(ties, leaders.size, shift) and not fits(ties[dropped], shift) {
+        not dropping_changes_nothing(ties, dropped)
+      }
+    } by {
+      a_rival_draws_level(ties, leaders, dropped, shift)
+    }
   }
 }
