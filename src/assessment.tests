@@ -1,0 +1,134 @@
+import ./surveys { level_line, leveled, name_at }
+import ./tolerance { Length, standard_rule }
+
+fn findings(survey: Network) -> List<Finding> { assess(survey, standard_rule).findings }
+fn verdicts(survey: Network) -> List<Verdict> { findings(survey).map(each => each.verdict) }
+
+fn Finding.comparison(self) -> Comparison {
+  :compared(comparison) = @grounds else panic("{@name} wasn't compared")
+  comparison
+}
+
+test "a mark that has sunk is disturbed, and the others are held" {
+  found = findings(level_line([10, 10.002, 10.03, 10.001]))
+  expect found.map(each => each.is_held) == [true, true, false, true]
+  expect found[2] == Finding {
+    name: "C",
+    part: 1,
+    published: 10.03,
+    adjusted: 10.001,
+    verdict: :disturbed,
+    is_held: false,
+    grounds: :compared(Comparison { residual: 29, tolerance: 4, is_in_agreeing_set: false }),
+  }
+}
+
+test "one micrometre decides" {
+  expect verdicts(level_line([10, 10, 10.008])) == [:confirmed, :confirmed, :confirmed]
+  expect verdicts(level_line([10, 10, 10.008001])) == [:confirmed, :confirmed, :disturbed]
+}
+
+test "a mark has the tightest tolerance of its runs, by the surveyor's rule" {
+  var survey = level_line([10, 10, 10])
+  survey.add_benchmark("D", 10)
+  survey.add_run("C", "D", leveled(0, 0.25, :third))
+  survey.add_run("A", "B", leveled(0, 2, :second))
+  factors = Map<Order, Factor>.of_pairs([(:first, 5), (:second, 3), (:third, 20)])
+  report = assess(survey, order => factors[order])
+  expect report.findings.map(each => each.comparison().tolerance) == [4.243, 4.243, 5, 10]
+}
+
+test "a mark that can't be compared is unsettled, and says why" {
+  var survey = level_line([10, none])
+  survey.add_benchmark("X", 5)
+  for name in ["Y", "Z"] { survey.add_benchmark(name, none) }
+  survey.add_run("Y", "Z", leveled(1))
+
+  found = findings(survey)
+  expect found.all(each => each.verdict == :unsettled and not each.is_held)
+  expect found.map(each => each.grounds)
+    == [:no_other_height, :no_height, :no_run, :no_height, :no_height]
+  expect found.map(each => each.adjusted) == [10, 10, none, none, none]
+  expect found.map(each => each.part) == [1, 1, 2, 3, 3]
+  expect findings(Network()).is_empty()
+}
+
+test "parts that no run connects are judged apart" {
+  var survey = level_line([10, 10, 10, 10, 11, 11])
+  expect verdicts(survey)[4..] == [:disturbed, :disturbed]
+  survey.retire("D")
+  expect verdicts(survey) == List.filled(5, Verdict.confirmed)
+}
+
+// Generated networks are nearly level, so that many of their heights almost agree.
+
+type Mark = Int where 0 <= it < 6
+type Wobble = Int where -8 <= it <= 8
+type RunKilometres = Int where 1 <= it <= 4
+data Leveling { from: Mark, to: Mark, wobble: Wobble, kilometres: RunKilometres, order: Order }
+data Sketch { wobbles: [Wobble; 6], unpublished: Mark?, runs: [Leveling; 9] }
+
+fn Sketch.network(self, dropped: Int? = none) -> Network {
+  var survey = Network()
+  for at, wobble in @wobbles {
+    is_published = @unpublished != at and dropped != at
+    survey.add_benchmark(name_at(at), if is_published { Metres.units(wobble * 3000) } else { none })
+  }
+
+  for Leveling { from, to, wobble, kilometres, order } in @runs {
+    if from == to { continue }
+    observation = leveled(Metres.units(wobble * 101), Length(kilometres), order)
+    survey.add_run(name_at(from), name_at(to), observation)
+  }
+
+  survey
+}
+
+test "withdrawing the height of a held mark changes no other verdict" (sketch: Sketch) {
+  before = verdicts(sketch.network())
+  for at, finding in findings(sketch.network()) {
+    after = verdicts(sketch.network(dropped: at))
+    changes_nothing = after[..at] + after[at + 1..] == before[..at] + before[at + 1..]
+    expect finding.is_held == (finding.verdict == :confirmed and changes_nothing)
+  }
+}
+
+test "a report's figures bear out its agreeing sets, and no shift does better" (sketch: Sketch) {
+  compared = findings(sketch.network()).filter(each => each.grounds is :compared(_))
+  for finding in compared {
+    Comparison { residual, tolerance: allowed, is_in_agreeing_set } = finding.comparison()
+    expect finding.adjusted.map(height => height.units + residual.units)
+      == finding.published.map(height => height.units)
+    expect is_in_agreeing_set == (residual.abs() <= allowed)
+
+    others = compared.filter(each => each.part == finding.part).map(each => each.comparison())
+    expect others.count(each => (each.residual - residual - allowed).abs() <= each.tolerance)
+      <= others.count(each => each.is_in_agreeing_set)
+  }
+}
+
+fn shape(report: Report) -> List<Metres?> {
+  report.findings.map(finding => {
+    first = try report.findings.first_where(each => each.part == finding.part)
+    (try finding.adjusted) - (try first.adjusted)
+  })
+}
+
+test "neither the published heights nor the tolerances bend the shape" (
+  sketch: Sketch,
+  wobbles: [Wobble; 6],
+  factors: [Factor; 3],
+) {
+  other = assess(Sketch { ..sketch, wobbles }.network(), order => factors[Int(order)])
+  expect shape(other) == shape(assess(sketch.network(), standard_rule))
+}
+
+test "the order and the direction of the runs don't matter" (sketch: Sketch) {
+  var backward = sketch
+  backward.runs.reverse()
+  for edit run in backward.runs {
+    run = Leveling { ..run, from: run.to, to: run.from, wobble: -run.wobble }
+  }
+
+  expect findings(backward.network()) == findings(sketch.network())
+}
