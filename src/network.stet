@@ -25,6 +25,14 @@ pub type Network {
 // Why a change was refused. Each case holds the name that's at fault.
 pub type Refusal = duplicate_mark(Text) | unknown_mark(Text) | same_ends(Text)
 
+pub fn Refusal.message(self) -> Text {
+  match self {
+    :duplicate_mark(name) => "there's already a benchmark named \"{name}\""
+    :unknown_mark(name) => "there's no benchmark named \"{name}\""
+    :same_ends(name) => "a run can't start and end at \"{name}\""
+  }
+}
+
 pub fn Network.new() -> Network { Network {} }
 
 pub fn Network.add_benchmark(edit self, name: Str, published: Height?) {

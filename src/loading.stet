@@ -1,0 +1,97 @@
+// Reads the published list and the field book, which are both CSV with a header row.
+import csv
+import ./network { Network, Observation }
+import ./tolerance { Height, Kilometres, Length, Metres, Order }
+
+pub data BadInput { line: Size, problem: Text }
+
+// Adds the benchmarks in the columns `name` and `height_m`. A blank height means that none is
+// published. If it fails, it adds none.
+pub fn add_benchmarks(edit survey: Network, published_list: Str) {
+  claim if fails { identical(survey, old survey) }
+
+  var extended = survey
+  for Row { line, cells } in rows_of(published_list, ["name", "height_m"]) {
+    if cells[0].is_empty() { fail BadInput { line, problem: "the name is blank" } }
+    height: Height? = if cells[1].is_empty() {
+      none
+    } else {
+      read_height(line, "height_m", cells[1])
+    }
+
+    extended.add_benchmark(cells[0], height) catch refusal {
+      fail BadInput { line, problem: refusal.message() }
+    }
+  }
+
+  survey = extended
+}
+
+// Adds the runs in the columns `from`, `to`, `rise_m`, `length_km` and `order`. If it fails, it
+// adds none.
+pub fn add_runs(edit survey: Network, field_book: Str) {
+  claim if fails { identical(survey, old survey) }
+
+  var extended = survey
+  for Row { line, cells } in rows_of(field_book, ["from", "to", "rise_m", "length_km", "order"]) {
+    observation = Observation {
+      rise: read_height(line, "rise_m", cells[2]),
+      length: read_length(line, cells[3]),
+      order: read_order(line, cells[4]),
+    }
+
+    extended.add_run(cells[0], cells[1], observation) catch refusal {
+      fail BadInput { line, problem: refusal.message() }
+    }
+  }
+
+  survey = extended
+}
+
+data Row { line: Size, cells: List<Text> }
+
+// Returns each row's cells in these columns, trimmed. Any other columns are ignored.
+fn rows_of(text: Str, columns: [Str]) -> List<Row> {
+  var rows = List<Row>()
+  {
+    var reader = csv.named_reader(text, ',')
+    reader.rename_columns(name => name.trim().lower_ascii())
+    var positions = List<Size>()
+    for column in columns {
+      positions.push(reader.names.find_where(name => name == column)
+        else fail BadInput { line: reader.line, problem: "there's no column named {column}" })
+    }
+
+    while reader.next() {
+      rows.push(Row { line: reader.line, cells: positions.map(at => Text(reader.row[at].trim())) })
+    }
+  } catch csv.ParseError(e) {
+    fail BadInput { line: e.line, problem: "{e.kind.message()}" }
+  }
+
+  rows
+}
+
+fn read_height(line: Size, column: Str, cell: Str) -> Height {
+  if Metres.read(cell) is some(metres) and Height.of(metres) is some(height) { return height }
+  fail bad_cell(line, column, cell, "a number from -20000 to 20000, with at most 6 decimals")
+}
+
+fn read_length(line: Size, cell: Str) -> Length {
+  if Kilometres.read(cell) is some(km) and Length.of(km) is some(length) { return length }
+  fail bad_cell(
+    line,
+    "length_km",
+    cell,
+    "a number above 0 and up to 40000, with at most 6 decimals",
+  )
+}
+
+fn read_order(line: Size, cell: Str) -> Order {
+  Order.from_name(cell.lower_ascii())
+    else fail bad_cell(line, "order", cell, "first, second or third")
+}
+
+fn bad_cell(line: Size, column: Str, cell: Str, expected: Str) -> BadInput {
+  BadInput { line, problem: "{column} is \"{cell}\", but must be {expected}" }
+}

@@ -1,0 +1,71 @@
+import ./network { ListedMark, ListedRun }
+import ./surveys { level_line, leveled }
+
+const run_header = "from,to,rise_m,length_km,order\n"
+
+fn listed_problem(text: Str) -> Text {
+  var survey = Network()
+  add_benchmarks(edit survey, text) catch e { return "{e.line}: {e.problem}" }
+  "accepted"
+}
+
+fn run_problem(rows: Str) -> Text {
+  var survey = level_line([1, 2])
+  add_runs(edit survey, run_header + rows) catch e { return "{e.line}: {e.problem}" }
+  "accepted"
+}
+
+test "columns are found by name, as a spreadsheet may write them" {
+  var survey = Network()
+  add_benchmarks(
+    edit survey,
+    "\u{feff}Year, Height_m ,Name\r\n1934,-1.5,\"A, east\"\r\n\r\n,, B\r\n",
+  )
+  add_runs(edit survey, "order,to,from,length_km,rise_m\nSecond,\"A, east\", B ,0.25,+0.000001")
+
+  listing = survey.listing()
+  expect listing.marks
+    == [ListedMark { name: "A, east", published: -1.5 }, ListedMark { name: "B", published: none }]
+  expect listing.runs
+    == [ListedRun { from: 0, to: 1, observation: leveled(-0.000001, 0.25, :second) }]
+}
+
+test "a bad published list is refused, with its line" {
+  expect listed_problem("") == "1: there's no column named name"
+  expect listed_problem("name,height\n") == "1: there's no column named height_m"
+  expect listed_problem("name,height_m\n ,1\n") == "2: the name is blank"
+  expect listed_problem("name,height_m\nA,1\n\nA ,2\n")
+    == `4: there's already a benchmark named "A"`
+  expect listed_problem("name,height_m\nA,1,5\n")
+    == "2: a row has a different number of cells than the header"
+  expect listed_problem("name,height_m,Height_m\nA,1,5\n") == "1: two columns have the same name"
+  expect listed_problem("name,height_m,,\nA,1,,\n") == "accepted"
+
+  height = each("x", "1.0000001", "20000.000001", "-20001", "1e300")
+  expect listed_problem("name,height_m\nA,{height}\n")
+    == "2: height_m is \"{height}\", but must be a number from -20000 to 20000, with at most 6 decimals"
+}
+
+test "a bad field book is refused, with its line" {
+  expect run_problem("A,B,-20000,40000,third\n") == "accepted"
+  expect run_problem("A,B,1,1,first\nA,C,1,1,first\n") == `3: there's no benchmark named "C"`
+  expect run_problem("A,A,0,1,first\n") == `2: a run can't start and end at "A"`
+  expect run_problem("A,B,1,1,4th\n") == `2: order is "4th", but must be first, second or third`
+  expect run_problem("A,B,,1,first\n").starts_with(`2: rise_m is "", but`)
+
+  length = each("0", "-1", "40000.1", "")
+  expect run_problem("A,B,1,{length},first\n").starts_with("2: length_km is \"{length}\", but")
+}
+
+test "a damaged field book is added whole or not at all" (position: u8, new_byte: u8) {
+  var bytes = copy "{run_header}A,B,1.5,2,first\n\"B\",A,-1.5,2,third\n".bytes
+  bytes[Int(position) % bytes.size] = new_byte
+
+  var survey = level_line([1, 2])
+  add_runs(edit survey, bytes.utf8_lossy()) catch _ {
+    expect survey.listing().runs.size == 1
+    return
+  }
+
+  expect survey.listing().runs.size == 3
+}
