@@ -1,23 +1,58 @@
-// benchtie FIELD_BOOK PUBLISHED_LIST
+// benchtie [OPTIONS] FIELD_BOOK PUBLISHED_LIST
 //
-// Reads the two files, and prints the report on their benchmarks.
+// Reads the two files, and prints the report on their benchmarks. If the options ask for changes,
+// it reports on the changed network, and lists the verdicts that differ. It writes no file.
 import cli
 import io
 import system
 import ./assessment
+import ./changes
 import ./loading { BadInput }
 import ./network { Network }
 import ./printing
-import ./tolerance
+import ./tolerance { Factor, Millimetres, Order }
 
-// Reports which published benchmark heights agree with the leveling.
+// Reports which published benchmark heights agree with the leveling. With --add-runs, --retire or
+// --new-tolerance, it also lists the verdicts that those change.
 data Options {
-  field_book: cli.File,      // CSV with the columns from, to, rise_m, length_km and order
-  published_list: cli.File,  // CSV with the columns name and height_m
+  field_book: cli.File,               // CSV with the columns from, to, rise_m, length_km and order
+  published_list: cli.File,           // CSV with the columns name and height_m
+  tolerances: List<OrderFactor>,      // mm per √km, in place of first=4, second=8 or third=12
+  added_runs: List<cli.File>,         // add the runs of another field book
+  retired: List<Text>,                // retire a benchmark, and the runs that touch it
+  new_tolerances: List<OrderFactor>,  // change an order's tolerance
 }
 
 Options is cli.Cli {
-  field_book as "FIELD_BOOK", published_list as "PUBLISHED_LIST"
+  field_book as "FIELD_BOOK",
+  published_list as "PUBLISHED_LIST",
+  tolerances as "--tolerance ORDER=MM",
+  added_runs as "--add-runs FILE",
+  retired as "--retire NAME",
+  new_tolerances as "--new-tolerance ORDER=MM"
+}
+
+fn Options.has_changes(self) -> Bool { @added_runs.size + @retired.size + @new_tolerances.size > 0 }
+
+data OrderFactor { order: Order, factor: Factor }
+
+OrderFactor is Shown {
+  fn text(self) -> Text { "{@order.name}={@factor}" }
+}
+
+OrderFactor is FromText {
+  misfit = "must be an order and a factor from 0 to 1000, as in second=6.5"
+
+  fn read(text: Str) -> OrderFactor? {
+    (name, digits) = text.cut('=')
+    order = try Order.from_name(name.lower_ascii())
+    OrderFactor { order, factor: try Factor.of(try Millimetres.read(try digits)) }
+  }
+}
+
+// The last factor that's given for an order is the one that counts.
+fn factor_of(order: Order, given: [OrderFactor]) -> Factor {
+  given.last_where(each => each.order == order)?.factor else order.standard_factor
 }
 
 // The ways that a run can fail. Each one holds the message for the user.
@@ -30,12 +65,30 @@ fn load(file: cli.File, add: fn(Str) fails BadInput) {
   }
 }
 
+// Runs are added first, so that retiring a mark also takes away any new runs that touch it.
+fn assess_changed(take survey: Network, options: Options) -> assessment.Report {
+  for file in options.added_runs { load(file, text => loading.add_runs(edit survey, text)) }
+  for name in Set.of(options.retired) {
+    survey.retire(name) catch refusal { fail Failure.bad_input("--retire: {refusal.message()}") }
+  }
+
+  factors = options.tolerances + options.new_tolerances
+  assessment.assess(survey, order => factor_of(order, factors))
+}
+
 fn run(options: Options) {
   var survey = Network()
   load(options.published_list, text => loading.add_benchmarks(edit survey, text))
   load(options.field_book, text => loading.add_runs(edit survey, text))
 
-  output = printing.report_text(assessment.assess(survey, tolerance.standard_rule))
+  before = assessment.assess(survey, order => factor_of(order, options.tolerances))
+  output = if options.has_changes() {
+    after = assess_changed(survey, options)
+    "{printing.report_text(after)}\n{printing.changes_text(changes.between(before, after))}"
+  } else {
+    printing.report_text(before)
+  }
+
   io.with_stdout(printer => printer(output)) catch e {
     fail Failure.write_failed("the output is incomplete: {e.text()}")
   }

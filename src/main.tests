@@ -39,3 +39,52 @@ test "a bad or missing file is named, and nothing is reported" with scenarios {
     expect run_command("book").exit_code == 2
   })
 }
+
+// Returns the last paragraph that's printed.
+fn ending_with(options: Str) -> Text {
+  outcome = run_command("book list {options}")
+  expect outcome.exit_code == 0
+  outcome.stdout.split_text("\n\n").last() else panic("a split has a last part")
+}
+
+const cleared = "Changed  Before     After\nD        disturbed  confirmed, held fixed\n"
+
+test "a new tolerance is compared with the one in force" with scenarios {
+  with_tool(() => {
+    expect ending_with("--new-tolerance first=6") == cleared
+    expect ending_with("--new-tolerance first=1 --new-tolerance First=6") == cleared
+    expect ending_with("--new-tolerance third=60") == "No verdict changes.\n"
+    expect ending_with("--tolerance first=6")
+      == "4 confirmed, 0 disturbed, 0 unsettled; 4 held fixed\n"
+    expect ending_with("--tolerance first=6 --new-tolerance third=1") == "No verdict changes.\n"
+  })
+}
+
+test "runs are added, and then marks are retired" with scenarios {
+  with_tool(() => {
+    write_file("more", "{run_header}D,C,-1.012,1,first\n")
+    expect ending_with("--add-runs more") == cleared
+    expect ending_with("--retire C --add-runs more --retire C") == """
+      Changed  Before                 After
+      A        confirmed, held fixed  confirmed
+      B        confirmed, held fixed  confirmed
+      C        confirmed, held fixed  retired
+      D        disturbed              unsettled
+
+      """
+  })
+}
+
+test "a change that makes no sense is refused" with scenarios {
+  with_tool(() => {
+    expect run_command("book list --retire X")
+      == refusal(1, `--retire: there's no benchmark named "X"`)
+    expect run_command("book list --add-runs list")
+      == refusal(1, "list:1: there's no column named from")
+
+    for factor in ["first", "fourth=1", "first=-1", "first=1000.001", "first=0.0001"] {
+      outcome = run_command("book list --tolerance {factor}")
+      expect outcome.exit_code == 2 and outcome.stderr.contains("as in second=6.5")
+    }
+  })
+}

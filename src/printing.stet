@@ -2,6 +2,7 @@
 import unicode
 import ./agreement { Verdict }
 import ./assessment { Finding, Report }
+import ./changes { Change, Status }
 import ./tolerance { Metres, Millimetres }
 
 pub fn report_text(report: Report) -> Text {
@@ -74,4 +75,20 @@ fn height_text(height: Metres?) -> Text {
 
 fn signed(residual: Millimetres) -> Text {
   if residual > 0 { "+{residual}" } else { "{residual}" }
+}
+
+pub fn changes_text(changed: [Change]) -> Text {
+  if changed.is_empty() { return "No verdict changes.\n" }
+  header: List<Text> = ["Changed", "Before", "After"]
+  rows: List<List<Text>> = changed.map(change => [
+    change.name,
+    status_text(change.before, absent: "not listed"),
+    status_text(change.after, absent: "retired"),
+  ])
+  unicode.format_table([header] + rows, [])
+}
+
+fn status_text(status: Status?, absent: Str) -> Text {
+  Status { verdict, is_held } = status else return absent
+  if is_held { "{verdict.name}, held fixed" } else { verdict.name }
 }
