@@ -1,0 +1,34 @@
+#!/bin/sh
+# Runs the built program, $PROGRAM, on more marks than a county has: a square grid, which has far
+# more loops than real leveling does. The runs are up to 0.2 mm out, and every 97th mark is
+# published 5 cm too high. Just those have to be found disturbed.
+set -e
+side=${1:-120}
+
+awk -v side="$side" '
+  function height(mark) { return 200 + 90 * sin(mark / 7) }
+  function level(from, to) {
+    error = ((from * 31 + to * 17) % 5 - 2) / 10000
+    printf "M%d,M%d,%.5f,%.1f,%s\n", from, to, height(to) - height(from) + error, 1 + to % 9 / 4,
+      from % 3 ? "second" : "first" > "book.csv"
+  }
+  BEGIN {
+    print "name,height_m" > "list.csv"
+    print "from,to,rise_m,length_km,order" > "book.csv"
+    for (mark = 0; mark < side * side; mark++) {
+      printf "M%d,%.4f\n", mark, height(mark) + (mark % 97 ? 0 : 0.05) > "list.csv"
+      if (mark % 97 == 0) print "M" mark > "moved"
+      if (mark % side) level(mark - 1, mark)
+      if (mark >= side) level(mark - side, mark)
+    }
+  }'
+
+"$PROGRAM" book.csv list.csv --retire M1 > report
+
+sort moved > expected
+awk '/^M.* disturbed$/ { print $1 }' report | sort | diff expected -
+
+moved=$(($(wc -l < moved)))
+sound=$((side * side - moved - 1))
+grep -qx "$sound confirmed, $moved disturbed, 0 unsettled; $sound held fixed" report
+test "$(tail -n 1 report)" = "M1       confirmed, held fixed  retired"
