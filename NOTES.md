@@ -23,3 +23,16 @@
 5. Dropping a benchmark that is held fixed changes no other verdict.
 6. Retiring a benchmark removes the runs that touch it and no others, so no run ever refers to a
    mark that's gone.
+
+## Other rules
+- The shape is rounded to whole micrometres, above the first mark of its part by name, before
+  anything is compared. It doesn't depend on the order of the rows, or on which way a run was led.
+- The shape is shifted to the middle of the range that the agreeing set allows, rounded down. If
+  several sets tie for largest, the figures are by the lowest, and the report says so.
+- Heights and rises are within ±20,000 m, lengths are above 0 and up to 40,000 km, and both have at
+  most 6 decimals. A factor is from 0 to 1,000 mm, with at most 3. Anything else is refused, and
+  never rounded.
+- Names are trimmed of spaces in the files, and then compared exactly, so `a` isn't `A`. A name
+  can't be listed twice, and a run can't end where it starts. A repeated run counts each time.
+- The command adds runs before it retires marks, and if an order's factor is given twice, the last
+  one counts. Gaining or losing "held fixed" is listed as a change.

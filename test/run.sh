@@ -10,3 +10,6 @@ code=0
 "$PROGRAM" missing "$sample/published.csv" 2> error || code=$?
 test "$code" = 2
 grep -q 'no such file or folder' error
+
+"$PROGRAM" "$sample/field_book.csv" "$sample/published.csv" --add-runs "$sample/new_runs.csv" > report
+test "$(tail -n 1 report)" = "DEPOT    confirmed, held fixed  disturbed"
