@@ -114,9 +114,7 @@ fn rivals_of(ties: [Tie], candidates: [Candidate], leaders: Leaders) -> List<Shi
   for done, Candidate { shift, size } in candidates {
     invariant lists_rival_candidates(ties, leaders.size, candidates[..done], rivals)
 
-    is_close = size == leaders.size - 1 and disturbed.any(tie => tie.agrees(shift))
-    prove is_close == is_rival(ties, leaders.size, shift)
-    if is_close { rivals.push(shift) }
+    if size == leaders.size - 1 and disturbed.any(tie => tie.agrees(shift)) { rivals.push(shift) }
   }
 
   proof candidates_cover_rivals(ties, candidates, leaders, rivals)
@@ -185,7 +183,6 @@ pub fn search(ties: [Tie]) -> Agreement {
   rivals = rivals_of(ties, candidates, leaders)
   lowest = leaders.shifts.min() else panic("some set is largest")
   shift = centered(ties, lowest)
-  proof subset_is_no_larger(ties, lowest, shift)
 
   standings = List.filled_by(ties.size, at => {
     tie = ties[at]

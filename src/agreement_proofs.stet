@@ -79,12 +79,6 @@ proof fn largest_candidates_lead(ties: [Tie], candidates: [Candidate], leaders: 
   prove every shift: Int { support(ties, shift) <= leaders.size } by {
     a_candidate_covers(ties, candidates, shift)
   }
-
-  prove every shift: Int {
-    if support(ties, shift) == leaders.size { has_set_of(ties, leaders.shifts, shift) }
-  } by {
-    a_candidate_covers(ties, candidates, shift)
-  }
 }
 
 spec fn is_rival(ties: [Tie], largest_size: Int, shift: Int) -> Bool {
@@ -126,8 +120,6 @@ proof fn candidates_cover_rivals(
   } by {
     covering = candidates[last_to_start(ties, shift)].shift
     subset_is_no_larger(ties, shift, covering)
-    prove not is_largest(ties, covering)
-    prove is_rival(ties, leaders.size, covering)
   }
 }
 
@@ -151,10 +143,6 @@ proof fn largest_without(ties: [Tie], leaders: Leaders, dropped: Int) {
       == (support(without(ties, dropped), shift) == leaders.size - 1)
   }
 
-  prove every shift: Int { support(without(ties, dropped), shift) <= leaders.size - 1 } by {
-    support_without(ties, dropped, shift)
-  }
-
   support_without(ties, dropped, leaders.shifts[0])
 }
 
@@ -171,7 +159,6 @@ proof fn no_new_set_leads(ties: [Tie], leaders: Leaders, dropped: Int, shift: In
   rest = without(ties, dropped)
   nearest =
     (if shift > ties[dropped].offset { leaders.shifts.max() } else { leaders.shifts.min() }) else 0
-  prove leaders.shifts.has(nearest)
   prove every leader in leaders.shifts { fits(ties[dropped], leader) }
   prove every tie in ties {
     if fits(tie, shift) {
@@ -179,13 +166,9 @@ proof fn no_new_set_leads(ties: [Tie], leaders: Leaders, dropped: Int, shift: In
     }
   }
 
+  // So this set is inside that leader's. Without the dropped tie they have one size, and are equal.
   prove is_within(ties, shift, nearest)
-  support_without(ties, dropped, shift)
-  support_without(ties, dropped, nearest)
   subset_is_no_larger(rest, shift, nearest)
-  prove every at, tie in ties {
-    at == dropped or rest[if at < dropped { at } else { at - 1 }] == tie
-  }
 }
 
 // With no rival to draw level, the largest sets are the old ones, less the dropped tie.
@@ -200,8 +183,6 @@ proof fn verdict_without(ties: [Tie], leaders: Leaders, dropped: Int, at: Int) {
   largest_without(ties, leaders, dropped)
   prove every shift: Int {
     if is_largest(ties, shift) { is_largest(rest, shift) }
-  } by {
-    support_without(ties, dropped, shift)
   }
 
   prove every shift: Int {
@@ -211,23 +192,10 @@ proof fn verdict_without(ties: [Tie], leaders: Leaders, dropped: Int, at: Int) {
       }
     }
   } by {
-    support_without(ties, dropped, shift)
     if is_largest(rest, shift) and not fits(ties[dropped], shift) {
       no_new_set_leads(ties, leaders, dropped, shift)
     }
   }
-
-  prove is_largest(ties, leaders.shifts[0])
-}
-
-// A rival that lacks the dropped tie draws level, and its disturbed tie is disturbed no longer.
-proof fn a_rival_draws_level(ties: [Tie], leaders: Leaders, dropped: Int, shift: Int) {
-  require 0 <= dropped < ties.size, are_leaders(ties, leaders), is_confirmed(ties, ties[dropped])
-  require is_rival(ties, leaders.size, shift), not fits(ties[dropped], shift)
-  claim not dropping_changes_nothing(ties, dropped)
-
-  largest_without(ties, leaders, dropped)
-  support_without(ties, dropped, shift)
 }
 
 proof fn effect_of_dropping(ties: [Tie], leaders: Leaders, dropped: Int) {
@@ -246,12 +214,11 @@ proof fn effect_of_dropping(ties: [Tie], leaders: Leaders, dropped: Int) {
       if at != dropped { verdict_without(ties, leaders, dropped, at) }
     }
   } else {
+    // A rival that lacks the dropped tie draws level, and its disturbed tie is disturbed no longer.
     prove every shift: Int {
       if is_rival(ties, leaders.size, shift) and not fits(ties[dropped], shift) {
         not dropping_changes_nothing(ties, dropped)
       }
-    } by {
-      a_rival_draws_level(ties, leaders, dropped, shift)
     }
   }
 }

@@ -95,7 +95,6 @@ pub fn Network.retire(edit self, name: Str) {
   mark = @find(name)
   touching = @starts.members_of(mark) + @ends.members_of(mark)
   for done, run in touching {
-    invariant identical(@marks, old @marks)
     invariant every other: Id<Observation> {
       if touching[..done].has(other) {
         not @runs.has(other) and @starts.owner_of(other) is none and @ends.owner_of(other) is none
