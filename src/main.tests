@@ -60,6 +60,29 @@ test "a new tolerance is compared with the one in force" with scenarios {
   })
 }
 
+test "for one order, a new tolerance replaces the one in force, wherever it's given"
+    with scenarios {
+  with_tool(() => {
+    expect ending_with("--tolerance first=1 --new-tolerance first=6") == cleared
+    expect ending_with("--new-tolerance first=6 --tolerance first=1") == cleared
+    expect ending_with("--tolerance first=1 --tolerance first=6 --new-tolerance first=4")
+      == "Changed  Before                 After\nD        confirmed, held fixed  disturbed\n"
+  })
+}
+
+test "the runs of every added file count" with scenarios {
+  with_tool(() => {
+    // D agrees once it's only 8 mm out. Either run brings it to 9, and the two together to 8.
+    write_file("one", "{run_header}D,C,-1.006,1,first\n")
+    write_file("two", "{run_header}C,D,1.006,1,first\n")
+    expect ending_with("--add-runs one") == "No verdict changes.\n"
+    expect ending_with("--add-runs two") == "No verdict changes.\n"
+    expect ending_with("--add-runs one --add-runs two") == cleared
+    expect run_command("book list --add-runs one --add-runs list")
+      == refusal(1, "list:1: there's no column named from")
+  })
+}
+
 test "runs are added, and then marks are retired" with scenarios {
   with_tool(() => {
     write_file("more", "{run_header}D,C,-1.012,1,first\n")
@@ -86,5 +109,77 @@ test "a change that makes no sense is refused" with scenarios {
       outcome = run_command("book list --tolerance {factor}")
       expect outcome.exit_code == 2 and outcome.stderr.contains("as in second=6.5")
     }
+  })
+}
+
+// Options have to do just what editing the files would.
+
+type Mark = a | b | c | d
+type Millimetre = Int where -9 <= it <= 9
+type WholeFactor = Int where 0 <= it <= 20
+data AddedRun { from: Mark, to: Mark, error: Millimetre, order: Order }
+
+type Option =
+  | in_force(Order, WholeFactor)
+  | new_tolerance(Order, WholeFactor)
+  | add_runs([AddedRun; 2])
+  | retire(Mark)
+
+type SomeOptions = List<Option> where it.size <= 8
+
+fn Mark.label(self) -> Text { @name.upper_ascii() }
+
+fn field_book(runs: [AddedRun]) -> Text {
+  rows = runs.filter(run => run.from != run.to).map(AddedRun { from, to, error, order } => {
+    rise = Millimetres.units((Int(to) - Int(from)) * 1000 + error)
+    "{from.label()},{to.label()},{rise},1,{order.name}\n"
+  })
+
+  run_header + rows.join("")
+}
+
+test "a changed network is reported as edited files would be" (given: SomeOptions) with scenarios {
+  with_tool(() => {
+    var runs = List.filled_by(3, at => {
+      AddedRun { from: Mark.all[at], to: Mark.all[at + 1], error: 0, order: Order.all[at] }
+    })
+
+    write_file("book", field_book(runs))
+    var command = "book list", marks = Set.of(Mark.all)
+    var factors = Map<Order, Int>(), new_factors = Map<Order, Int>()
+    for at, option in given {
+      match option {
+        :in_force(order, factor) => {
+          command.add(" --tolerance {order.name}={factor}")
+          factors[order] = factor
+        }
+        :new_tolerance(order, factor) => {
+          command.add(" --new-tolerance {order.name}={factor}")
+          new_factors[order] = factor
+        }
+        :add_runs(added) => {
+          write_file("more{at}", field_book(added))
+          command.add(" --add-runs more{at}")
+          runs.extend(added)
+        }
+        :retire(mark) => {
+          command.add(" --retire {mark.label()}")
+          _ = marks.swap_remove(mark)
+        }
+      }
+    }
+
+    changed = run_command(command)
+
+    heights = ["10", "11", "12", "13.012"]
+    rows = marks.map(mark => "{mark.label()},{heights[Int(mark)]}\n")
+    write_file("list", "name,height_m\n{rows.join("")}")
+    write_file("book", field_book(runs.filter(run => marks.has(run.from) and marks.has(run.to))))
+    for order, factor in new_factors { factors[order] = factor }
+    tolerances = factors.map((order, factor) => " --tolerance {order.name}={factor}")
+    edited = run_command("book list{tolerances.join("")}")
+
+    expect changed.exit_code == 0 and edited.exit_code == 0
+    expect changed.stdout.split_text("\n\n")[..2].join("\n\n").trim() == edited.stdout.trim()
   })
 }
