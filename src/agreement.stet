@@ -24,6 +24,24 @@ spec fn is_largest(ties: [Tie], shift: Int) -> Bool {
   every other: Int { support(ties, other) <= support(ties, shift) }
 }
 
+// True if no other largest set agrees at a lower shift.
+spec fn is_lowest(ties: [Tie], shift: Int) -> Bool {
+  every lower: Int {
+    if lower < shift and is_largest(ties, lower) {
+      every tie in ties { fits(tie, lower) == fits(tie, shift) }
+    }
+  }
+}
+
+// True if the ties that agree with `shift` would all allow it to move up as far as down, or by one
+// micrometre more.
+spec fn is_centered(ties: [Tie], shift: Int) -> Bool {
+  members = ties.filter(tie => fits(tie, shift))
+  room_up = members.map(tie => tie.offset + tie.tolerance - shift).min() else return false
+  room_down = members.map(tie => shift - tie.offset + tie.tolerance).min() else return false
+  room_down <= room_up <= room_down + 1
+}
+
 // Any height agrees with itself, so it takes two to confirm one.
 spec fn is_confirmed(ties: [Tie], tie: Tie) -> Bool {
   every shift: Int {
@@ -142,12 +160,18 @@ fn can_drop(ties: [Tie], leaders: Leaders, rivals: [Shift], at: Size) -> Bool {
 // Returns the middle of the range that's shared by all the ties that agree with `shift`. That
 // leaves the most room between their residuals and their tolerances.
 fn centered(ties: [Tie], shift: Shift) -> Shift {
-  claim is_within(ties, shift, result)
+  proved require is_largest(ties, shift)
+  claim is_within(ties, shift, result) and is_within(ties, result, shift)
+  claim is_centered(ties, result)
 
   members = ties.filter(tie => tie.agrees(shift))
   low = members.map(tie => tie.lowest_shift()).max() else panic("a largest set has a member")
   high = members.map(tie => tie.highest_shift()).min() else panic("a largest set has a member")
-  (low + high).floor_div(2)
+  middle = (low + high).floor_div(2)
+  prove is_within(ties, shift, middle)
+  proof subset_is_no_larger(ties, shift, middle)
+  proof middle_is_centered(ties, middle, low, high)
+  middle
 }
 
 // `residual` is the published height less the shifted shape's.
@@ -162,6 +186,7 @@ pub fn search(ties: [Tie]) -> Agreement {
   require ties.size > 0
   claim result.standings.size == ties.size
   claim is_largest(ties, result.shift)
+  claim is_lowest(ties, result.shift) and is_centered(ties, result.shift)
   claim every at, standing in result.standings {
     standing.residual == ties[at].offset - result.shift
       and standing.agrees == (standing.residual.abs() <= ties[at].tolerance)
@@ -183,6 +208,7 @@ pub fn search(ties: [Tie]) -> Agreement {
   rivals = rivals_of(ties, candidates, leaders)
   lowest = leaders.shifts.min() else panic("some set is largest")
   shift = centered(ties, lowest)
+  proof lowest_leader_is_lowest(ties, leaders, lowest, shift)
 
   standings = List.filled_by(ties.size, at => {
     tie = ties[at]

@@ -23,6 +23,12 @@ test "sets of equal size leave unsettled the ties that they differ on" {
   expect residuals(ties) == [6, 2, -2, 48]
 }
 
+test "a middle that falls between two micrometres is rounded down" {
+  expect search(ties_at([0, 1])).shift == 0
+  expect search(ties_at([-1, 0])).shift == -1
+  expect residuals(ties_at([100, 103])) == [-1, 2]
+}
+
 test "a height can't confirm itself" { expect verdicts(ties_at([7])) == [:unsettled] }
 
 fn held(ties: [Tie]) -> List<Bool> { search(ties).standings.map(each => each.is_held) }
@@ -77,6 +83,16 @@ test "the search agrees with trying every subset" (small: SmallTies) {
   expect verdicts(ties) == model_verdicts(ties)
   expect largest_subsets(ties)
     .has(List.filled_by(ties.size, at => at).filter(at => standings[at].agrees))
+}
+
+test "the shift is the middle one of those that the lowest largest set allows" (small: SmallTies) {
+  ties = small.map(tie => Tie { offset: tie.offset, tolerance: tie.tolerance })
+  ranges = largest_subsets(ties).map(subset => List.filled_by(25, at => at - 12).filter(shift => {
+    subset.all(at => (ties[at].offset - shift).abs() <= ties[at].tolerance)
+  }))
+
+  lowest = ranges.sorted()[0]
+  expect search(ties).shift == lowest[(lowest.size - 1) / 2]
 }
 
 test "a tie is held just if it's confirmed and dropping it changes no verdict" (small: SmallTies) {

@@ -81,6 +81,40 @@ proof fn largest_candidates_lead(ties: [Tie], candidates: [Candidate], leaders: 
   }
 }
 
+proof fn middle_is_centered(ties: [Tie], middle: Int, low: Int, high: Int) {
+  require middle == (low + high).floor_div(2)
+  require any tie in ties { fits(tie, middle) and tie.offset - tie.tolerance == low }
+  require any tie in ties { fits(tie, middle) and tie.offset + tie.tolerance == high }
+  require every tie in ties {
+    if fits(tie, middle) { fits(tie, low) and fits(tie, high) }
+  }
+
+  claim is_centered(ties, middle)
+}
+
+// A largest set that agrees below `shift` also agrees at its leader, which is no lower than
+// `lowest`. So it agrees somewhere in the range of the lowest leader's set, and is that set.
+proof fn lowest_leader_is_lowest(ties: [Tie], leaders: Leaders, lowest: Int, shift: Int) {
+  require are_leaders(ties, leaders), leaders.shifts.has(lowest)
+  require every leader in leaders.shifts { lowest <= leader }
+  require is_within(ties, lowest, shift), is_within(ties, shift, lowest)
+  claim is_lowest(ties, shift)
+
+  prove every lower: Int {
+    if lower < shift and is_largest(ties, lower) {
+      is_within(ties, lower, lowest) and is_within(ties, lowest, lower)
+    }
+  } by {
+    prove support(ties, lower) == leaders.size
+    if lower < lowest {
+      prove has_set_of(ties, leaders.shifts, lower)
+      subset_is_no_larger(ties, lower, lowest)
+    } else {
+      subset_is_no_larger(ties, lowest, lower)
+    }
+  }
+}
+
 spec fn is_rival(ties: [Tie], largest_size: Int, shift: Int) -> Bool {
   support(ties, shift) == largest_size - 1
     and any tie in ties { fits(tie, shift) and is_disturbed(ties, tie) }
