@@ -26,3 +26,45 @@ test "a lone height isn't called a tie" {
   expect text.contains("unsettled: no other height in its part\n")
   expect text.ends_with("0 confirmed, 0 disturbed, 2 unsettled; 0 held fixed\n")
 }
+
+fn warning(part: Int) -> Text {
+  "In part {part}, several sets tie for largest. Its figures are by the lowest of them."
+}
+
+test "each part whose sets tie is pointed out once, and no other" {
+  is_tied = [each(false, true), each(false, true), each(false, true)]
+
+  // Three pairs, once the marks between them are retired.
+  var survey = level_line(is_tied.flat_map(tied => [some(10), if tied { 11 } else { 10 }, none]))
+  for name in ["C", "F", "I"] { survey.retire(name) }
+
+  lines = report_text(assess(survey, standard_rule)).lines()
+  expect lines[9..].map(line => Text(line))
+    == [1, 2, 3].filter(part => is_tied[part - 1]).map(warning)
+}
+
+test "a change shows both statuses, and which report lacks the benchmark" {
+  confirmed = Status { verdict: :confirmed, is_held: false }
+  expect changes_text([
+    Change { name: "NEW", before: none, after: Status { verdict: :unsettled, is_held: false } },
+    Change { name: "OLD", before: Status { verdict: :disturbed, is_held: false }, after: none },
+    Change { name: "PIN", before: confirmed, after: Status { ..confirmed, is_held: true } },
+  ]) == """
+    Changed  Before      After
+    NEW      not listed  unsettled
+    OLD      disturbed   retired
+    PIN      confirmed   confirmed, held fixed
+
+    """
+}
+
+test "a confirmed mark that isn't held is neither called so nor counted" {
+  expect report_text(assess(level_line([-0.000001, 0]), standard_rule)) == """
+    Benchmark  Part  Published m  Adjusted m  Residual mm  Tolerance mm  Verdict
+    A             1    -0.000001   -0.000001        0.000         4.000  confirmed
+    B             1     0.000000   -0.000001       +0.001         4.000  confirmed
+
+    2 confirmed, 0 disturbed, 0 unsettled; 0 held fixed
+
+    """
+}
