@@ -1,4 +1,5 @@
 import big { Integer }
+import random
 import ./tolerance { Height, Length, Order }
 
 fn run(from: Size, to: Size, rise: Height, length: Length = 1, order: Order = :first) -> ListedRun {
@@ -105,4 +106,130 @@ test "each height is the exact solution, to the nearest micrometre" (leveled: [L
       expect (mark.micrometres * 1000 - nanometres[mark.position]).abs() <= 501
     }
   }
+}
+
+// Cramer's rule is too slow for more marks, so this model eliminates, still in whole numbers. It
+// finds the parts by itself.
+
+// Returns the parts in order of their first marks, each with its marks in order.
+fn connected_parts(mark_count: Size, runs: [ListedRun]) -> List<List<Int>> {
+  var firsts = List.filled_by(mark_count, mark => Int(mark))
+  for ListedRun { from, to, .. } in runs {
+    (kept, joined) = (min(firsts[from], firsts[to]), max(firsts[from], firsts[to]))
+    firsts = firsts.map(first => if first == joined { kept } else { first })
+  }
+
+  List.filled_by(mark_count, mark => Int(mark)).group_by(mark => firsts[mark]).values()
+}
+
+fn quotient(dividend: Integer, divisor: Integer) -> Integer {
+  dividend.div_rounded(divisor, :half_even) else panic("a connected part has one solution")
+}
+
+// Solves equations whose last column is their right side, by Bareiss's method. Only the last
+// division leaves a remainder.
+fn solve(take rows: List<List<Integer>>) -> List<Int> {
+  var divisor = Integer.from_int(1)
+  for pivot in 0..rows.size {
+    top = copy rows[pivot]
+    for at, edit row in rows {
+      if at == pivot { continue }
+      row = List.filled_by(row.size, column => {
+        quotient(row[column].mul(top[pivot]).sub(top[column].mul(row[pivot])), divisor)
+      })
+    }
+
+    divisor = top[pivot]
+  }
+
+  rows.map(row => quotient(row[rows.size], divisor).to_int() else panic("a height fits"))
+}
+
+// Returns each member's height above the first, in nanometres.
+fn exact_part(members: [Int], runs: [ListedRun]) -> List<Int> {
+  var scale = Integer.from_int(36)
+  for units in Set.of(runs.map(each_run => each_run.observation.length.units)) {
+    scale = scale.mul_int(units)
+  }
+
+  var rows = List.filled(members.size, List.filled(members.size + 1, Integer.from_int(0)))
+  for ListedRun { from, to, observation } in runs {
+    (some(start), some(end)) = (members.find(from), members.find(to)) else continue
+    weight = quotient(scale, Integer.from_int(variance(observation)))
+    for (near, far, sign) in [(start, end, -1), (end, start, 1)] {
+      edit row = rows[near]
+      row[near] = row[near].add(weight)
+      row[far] = row[far].sub(weight)
+      row[members.size] =
+        row[members.size].add(weight.mul_int(sign * observation.rise.units * 1000))
+    }
+  }
+
+  [0] + solve(rows[1..].map(row => copy row[1..]))
+}
+
+type MarkCount = Int where 1 <= it <= 16
+type GroupCount = Int where 1 <= it <= 4
+
+// Shares the marks out at random, so that the groups' positions are interleaved.
+fn random_groups(edit rng: random.Rng, mark_count: Size, group_count: Size) -> List<List<Size>> {
+  var groups = List.filled(group_count, List<Size>())
+  for mark in 0..mark_count { groups[rng.below(group_count)].push(mark) }
+  groups
+}
+
+test "every part of a larger network has its exact solution" (
+  mark_count: MarkCount,
+  group_count: GroupCount,
+  lengths: [Length; 4],
+  seed: u64,
+) {
+  var rng = random.new(seed), runs = List<ListedRun>()
+  for group in random_groups(edit rng, mark_count, group_count) {
+    for _ in 0..rng.below(4 * group.size + 1) {
+      (a, b) = (group[rng.below(group.size)], group[rng.below(group.size)])
+      if a == b { continue }
+      rise = Height.units(rng.below(40_000_000_001) - 20_000_000_000)
+      runs.push(run(min(a, b), max(a, b), rise, lengths[rng.below(4)], Order.all[rng.below(3)]))
+    }
+  }
+
+  parts = adjust(mark_count, runs)
+  expected = connected_parts(mark_count, runs)
+  expect parts.map(part => part.marks.map(mark => Int(mark.position))) == expected
+  for at, members in expected {
+    for index, nanometres in exact_part(members, runs) {
+      expect (parts[at].marks[index].micrometres * 1000 - nanometres).abs() <= 501
+    }
+  }
+}
+
+// A network of any size can be built around its answer. If each run of a loop is out by the same
+// multiple of its variance, their pulls on every mark cancel, so the true heights still fit best.
+test "hundreds of marks get the heights that their loops were built around" (
+  group_count: GroupCount,
+  seed: u64,
+) {
+  var rng = random.new(seed), runs = List<ListedRun>()
+  heights = List.filled_by(200, _ => rng.below(9_000_000_000))
+  for group in random_groups(edit rng, heights.size, group_count) {
+    for _ in 0..group.size / 3 {
+      marks = Set.of(List.filled_by(6, _ => group[rng.below(group.size)])).keys()
+      if marks.size < 2 { continue }
+      pull = rng.below(7) - 3
+      for at, start in marks {
+        end = marks[(at + 1) % marks.size]
+        length = Length.units(1 + rng.below(10.pow(1 + rng.below(8))))
+        order = Order.all[rng.below(3)]
+        error = pull * variance(Observation { rise: 0, length, order })
+        rise = Height.units(heights[end] - heights[start] + error)
+        forward_rise = if start < end { rise } else { -rise }
+        runs.push(run(min(start, end), max(start, end), forward_rise, length, order))
+      }
+    }
+  }
+
+  expect shape(heights.size, runs) == connected_parts(heights.size, runs).map(members => {
+    members.map(mark => (mark, heights[mark] - heights[members[0]]))
+  })
 }
