@@ -33,11 +33,56 @@ pub fn Refusal.message(self) -> Text {
   }
 }
 
-pub fn Network.new() -> Network { Network {} }
+// What a network holds, as the claims see it.
+
+pub spec fn Network.benchmark(self, name: Str) -> Benchmark? { @marks.get(try @marks.find(name)) }
+
+// True if `run` leads between the marks that have these names, and measured `observation`.
+spec fn Network.has_run(
+  self,
+  run: Id<Observation>,
+  from: Str,
+  to: Str,
+  observation: Observation,
+) -> Bool {
+  @runs.get(run) == observation
+    and @starts.owner_of(run) == @marks.find(from)
+    and @ends.owner_of(run) == @marks.find(to)
+}
+
+spec fn Network.touches(self, run: Id<Observation>, mark: Id<Benchmark>) -> Bool {
+  @starts.owner_of(run) == mark or @ends.owner_of(run) == mark
+}
+
+// True if `run` has the same ends and the same observation in both networks.
+spec fn Network.has_same_run(self, other: Network, run: Id<Observation>) -> Bool {
+  @runs.get(run) == other.runs.get(run)
+    and @starts.owner_of(run) == other.starts.owner_of(run)
+    and @ends.owner_of(run) == other.ends.owner_of(run)
+}
+
+// True if every name but this one stands for the same mark, with the same height, in both networks.
+spec fn Network.keeps_other_marks(self, earlier: Network, name: Str) -> Bool {
+  every other: Text {
+    other == name
+      or (@marks.find(other) == earlier.marks.find(other)
+        and @benchmark(other) == earlier.benchmark(other))
+  }
+}
+
+pub fn Network.new() -> Network {
+  claim every name: Text { result.benchmark(name) is none }
+  claim every run: Id<Observation> { not result.runs.has(run) }
+
+  Network {}
+}
 
 pub fn Network.add_benchmark(edit self, name: Str, published: Height?) {
   claim fails == ((old @marks).find(name) is not none)
   claim if fails { identical(self, old self) }
+  claim if succeeds { @benchmark(name) == Benchmark { published } }
+  claim @keeps_other_marks(old self, name)
+  claim identical(self, Network { ..old self, marks: @marks })
 
   _ = @marks.add(name, Benchmark { published }) else fail Refusal.duplicate_mark(name)
 }
@@ -46,6 +91,16 @@ pub fn Network.add_benchmark(edit self, name: Str, published: Height?) {
 pub fn Network.add_run(edit self, from: Str, to: Str, observation: Observation) {
   claim fails == (from == to or (old @marks).find(from) is none or (old @marks).find(to) is none)
   claim if fails { identical(self, old self) }
+  claim identical(@marks, old @marks)
+
+  // It gains this run, and no other run is added, lost or changed.
+  claim if succeeds {
+    any added: Id<Observation> {
+      not (old @runs).has(added)
+        and @has_run(added, from, to, observation)
+        and every run: Id<Observation> { run == added or @has_same_run(old self, run) }
+    }
+  }
 
   start = @find(from)
   end = @find(to)
@@ -60,22 +115,12 @@ fn Network.find(self, name: Str) -> Id<Benchmark> {
   @marks.find(name) else fail Refusal.unknown_mark(name)
 }
 
-spec fn Network.touches(self, run: Id<Observation>, mark: Id<Benchmark>) -> Bool {
-  @starts.owner_of(run) == mark or @ends.owner_of(run) == mark
-}
-
-// True if `run` has the same ends and the same observation in both networks.
-spec fn Network.has_same_run(self, other: Network, run: Id<Observation>) -> Bool {
-  @runs.get(run) == other.runs.get(run)
-    and @starts.owner_of(run) == other.starts.owner_of(run)
-    and @ends.owner_of(run) == other.ends.owner_of(run)
-}
-
 // Removes a benchmark, and the runs that touch it.
 pub fn Network.retire(edit self, name: Str) {
   claim fails == ((old @marks).find(name) is none)
   claim if fails { identical(self, old self) }
   claim @marks.find(name) is none
+  claim @keeps_other_marks(old self, name)
   claim if (old @marks).find(name) is some(retired) {
     every mark: Id<Benchmark> {
       mark == retired or @marks.get(mark) == (old @marks).get(mark)
