@@ -165,16 +165,79 @@ pub data ListedMark { name: Text, published: Height? }
 // `from` and `to` are positions in the listing's marks.
 pub data ListedRun { from: Size, to: Size, observation: Observation } where from < to
 
+// True if `listed` is `run`, either as it was led, or turned around with its rise negated.
+spec fn Network.is_listed_as(
+  self,
+  run: Id<Observation>,
+  listed: ListedRun,
+  marks: [ListedMark],
+) -> Bool {
+  ListedRun { from, to, observation } = listed
+  turned = Observation { ..observation, rise: -observation.rise }
+  to < marks.size
+    and (@has_run(run, marks[from].name, marks[to].name, observation)
+      or @has_run(run, marks[to].name, marks[from].name, turned))
+}
+
+pub spec fn is_sorted_by_name(marks: [ListedMark]) -> Bool {
+  every later in 0..marks.size {
+    every earlier in 0..later { marks[earlier].name < marks[later].name }
+  }
+}
+
 pub fn Network.listing(self) -> Listing {
+  // It has each benchmark once, with its published height, and no others.
+  claim is_sorted_by_name(result.marks)
+  claim every mark in result.marks {
+    @benchmark(mark.name) == Benchmark { published: mark.published }
+  }
+
+  claim every name: Text {
+    @benchmark(name) is none or any mark in result.marks { mark.name == name }
+  }
+
+  // It has each run as often as the network does, and no others.
+  claim result.runs.size == @runs.size()
+  claim every run in result.runs { run.to < result.marks.size }
+  claim every listed: ListedRun {
+    result.runs.count_of(listed)
+      == @runs.ids().count(run => @is_listed_as(run, listed, result.marks))
+  }
+
   ids = @marks.by_id.ids().sorted_by(id => @marks.name_of(id)[..])
   var marks = List<ListedMark>(), positions = Map<Id<Benchmark>, Size>()
+  prove every id in ids { @marks.has(id) }
+  prove every id: Id<Benchmark> {
+    if @marks.has(id) { ids.has(id) }
+  }
+
+  prove every id in ids { @marks.find(@marks.name_of(id)) == id }
+  prove every j in 0..ids.size {
+    every i in 0..j { ids[i] != ids[j] }
+  }
+
   for position, id in ids {
+    invariant marks.size == position
+    invariant every at, mark in marks {
+      @marks.find(mark.name) == ids[at]
+        and mark.name == @marks.name_of(ids[at])
+        and mark.published == @marks.at(ids[at]).published
+    }
+
+    invariant every at in 0..position { positions.get(ids[at]) == at }
+
     marks.push(ListedMark { name: @marks.name_of(id), published: @marks.at(id).published })
     positions[id] = position
   }
 
   var runs = List<ListedRun>()
-  for run in @runs.ids() {
+  for done, run in @runs.ids() {
+    invariant runs.size == done
+    invariant every listed in runs { listed.to < marks.size }
+    invariant every listed: ListedRun {
+      runs.count_of(listed) == @runs.ids()[..done].count(id => @is_listed_as(id, listed, marks))
+    }
+
     start = @starts.owner_of(run) else panic("every run has a start")
     end = @ends.owner_of(run) else panic("every run has an end")
     runs.push(forward_run(positions[start], positions[end], @runs.at(run)))

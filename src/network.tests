@@ -70,3 +70,33 @@ test "a network agrees with two plain lists" (steps: List<Step>) {
     expect network.run_names() == runs.sorted().map(((from, to, rise)) => "{from}{to} {rise.units}")
   }
 }
+
+// With so few values, runs often differ in just one of them.
+type Choice = Int where 1 <= it <= 2
+data Leveling { from: Name, to: Name, rise: Choice, length: Choice, order: Order, is_turned: Bool }
+
+test "a listing doesn't depend on the order or the direction of the runs" (runs: [Leveling; 12]) {
+  var first = Network(), second = Network()
+  for mark in Name.all { first.add_benchmark(mark.name, none) }
+  for mark in reverse Name.all { second.add_benchmark(mark.name, none) }
+
+  valid = runs.filter(run => run.from != run.to)
+  for Leveling { from, to, rise, length, order, .. } in valid {
+    first.add_run(from.name, to.name, Observation {
+      rise: Height(rise),
+      length: Length(length),
+      order,
+    })
+  }
+
+  for Leveling { from, to, rise, length, order, is_turned } in reverse valid {
+    (start, end, led_rise) = if is_turned { (to, from, -rise) } else { (from, to, rise) }
+    second.add_run(start.name, end.name, Observation {
+      rise: Height(led_rise),
+      length: Length(length),
+      order,
+    })
+  }
+
+  expect second.listing() == first.listing()
+}
