@@ -20,9 +20,32 @@ data Link { weight: F64 = 0.0, weighted_rise: F64 = 0.0 }
 // A mark that was taken out, and the links that it had then, by the position of their far ends.
 data Star { center: Size, links: List<(Size, Link)> }
 
+pub spec fn Part.has(self, position: Int) -> Bool {
+  any mark in @marks { mark.position == position }
+}
+
+// True if each mark is in just one of the parts, once, and they have no other marks.
+pub spec fn shares_out(mark_count: Int, parts: [Part]) -> Bool {
+  (every position in 0..mark_count {
+    any part in parts { part.has(position) }
+  })
+    and (every part in parts {
+      part.marks.size > 0 and every at, mark in part.marks {
+        mark.position < mark_count
+          and every earlier in 0..at { part.marks[earlier].position < mark.position }
+      }
+    })
+    and every at, part in parts {
+      every earlier in 0..at {
+        every mark in part.marks { not parts[earlier].has(mark.position) }
+      }
+    }
+}
+
 // Returns the parts in order of their first marks, each with its marks in order.
 pub fn adjust(mark_count: Size, runs: [ListedRun]) -> List<Part> {
   require every run in runs { run.to < mark_count }
+  claim shares_out(mark_count, result)
 
   // The last mark to be taken out of a part had no links left. It's the root of the others.
   var heights = List.filled(mark_count, 0.0)
@@ -33,9 +56,31 @@ pub fn adjust(mark_count: Size, runs: [ListedRun]) -> List<Part> {
     heights[star.center] = star.center_height(heights)
   }
 
+  members_by_root(roots).map((_, positions) => part_of(positions, heights))
+}
+
+fn members_by_root(roots: [Int]) -> Map<Int, List<Size>> {
+  claim groups_roots(roots, result)
+
   var members = Map<Int, List<Size>>()
-  for position, root in roots { members.get_or_insert(root, []).push(position) }
-  members.map((_, positions) => part_of(positions, heights))
+  for position, root in roots {
+    invariant groups_roots(roots[..position], members)
+
+    members.get_or_insert(root, []).push(position)
+  }
+
+  members
+}
+
+spec fn groups_roots(roots: [Int], members: Map<Int, List<Size>>) -> Bool {
+  (every position, root in roots { members.get(root) is some(group) and group.has(position) })
+    and every root, group in members {
+      group.size > 0 and every at, position in group {
+        position < roots.size
+          and roots[position] == root
+          and every earlier in 0..at { group[earlier] < position }
+      }
+    }
 }
 
 // A run's variance grows with its length, and with the square of its order's standard factor.
@@ -108,6 +153,9 @@ fn Star.center_height(self, heights: [F64]) -> F64 {
 }
 
 fn part_of(positions: [Size], heights: [F64]) -> Part {
+  claim result.marks.size == positions.size
+  claim every at, mark in result.marks { mark.position == positions[at] }
+
   origin = heights[positions[0]]
   marks = positions.map(position => {
     micrometres = (heights[position] - origin).round().to_int()
