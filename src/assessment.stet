@@ -1,7 +1,7 @@
 // Adjusts a network, and reports on each of its benchmarks.
 import ./adjustment { AdjustedMark }
 import ./agreement { Tie, Verdict }
-import ./network { ListedMark, Listing, Network }
+import ./network { ListedMark, ListedRun, Listing, Network }
 import ./tolerance { Factor, Height, Metres, Millimetres, Order, Tolerance }
 
 // There's a finding for each benchmark, sorted by name.
@@ -29,7 +29,7 @@ pub data Comparison { residual: Millimetres, tolerance: Tolerance, is_in_agreein
 // Asks `rule` once for each order's factor, as `tolerance.standard_rule` gives it.
 pub fn assess(survey: Network, rule: readonly fn(Order) -> Factor) -> Report {
   listing = survey.listing()
-  tolerances = tightest_tolerances(listing, Order.all.map(order => rule(order)))
+  tolerances = tightest_tolerances(listing, rule)
 
   var findings = List<Finding>()
   for at, part in adjustment.adjust(listing.marks.size, listing.runs) {
@@ -40,12 +40,53 @@ pub fn assess(survey: Network, rule: readonly fn(Order) -> Factor) -> Report {
   Report { findings }
 }
 
-// Returns, for each mark, the least tolerance of the runs that touch it, or none if no run does.
-fn tightest_tolerances(listing: Listing, factors: [Factor]) -> List<Tolerance?> {
+spec fn touches(run: ListedRun, position: Int) -> Bool {
+  run.from == position or run.to == position
+}
+
+spec fn tolerance_of(run: ListedRun, rule: readonly fn(Order) -> Factor) -> Tolerance {
+  tolerance.of_run(rule(run.observation.order), run.observation.length)
+}
+
+// The least tolerance of the runs that touch a mark, or none if no run does.
+spec fn tightest_of(
+  runs: [ListedRun],
+  position: Int,
+  rule: readonly fn(Order) -> Factor,
+) -> Tolerance? {
+  claim every run in runs {
+    if touches(run, position) { result is some(least) and least <= tolerance_of(run, rule) }
+  }
+
+  claim result is none
+    or any run in runs { touches(run, position) and result == tolerance_of(run, rule) }
+
+  last = runs.last() else return none
+  earlier = tightest_of(runs[..runs.size - 1], position, rule)
+  if not touches(last, position) { return earlier }
+  if earlier is some(least) and least <= tolerance_of(last, rule) {
+    least
+  } else {
+    tolerance_of(last, rule)
+  }
+}
+
+fn tightest_tolerances(listing: Listing, rule: readonly fn(Order) -> Factor) -> List<Tolerance?> {
+  claim result.size == listing.marks.size
+  claim every position, allowed in result { allowed == tightest_of(listing.runs, position, rule) }
+
+  factors = Order.all.map(order => rule(order))
   var tightest = List<Tolerance?>.filled(listing.marks.size, none)
-  for run in listing.runs {
+  for done, run in listing.runs {
+    invariant tightest.size == listing.marks.size
+    invariant every position, allowed in tightest {
+      allowed == tightest_of(listing.runs[..done], position, rule)
+    }
+
     allowed = tolerance.of_run(factors[Int(run.observation.order)], run.observation.length)
-    for mark in [run.from, run.to] { tightest[mark] = min(tightest[mark] else allowed, allowed) }
+    prove allowed == tolerance.of_run(rule(run.observation.order), run.observation.length)
+    tightest[run.from] = min(tightest[run.from] else allowed, allowed)
+    tightest[run.to] = min(tightest[run.to] else allowed, allowed)
   }
 
   tightest
