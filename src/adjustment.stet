@@ -10,9 +10,12 @@ import ./network { ListedRun, Observation }
 // of a network has a shape of its own.
 pub data Part { marks: List<AdjustedMark> }
 
+// This leaves room to take it from a published height.
+pub type Micrometres = Int where -(1 << 59) <= it <= 1 << 59
+
 // `micrometres` is the height above the part's first mark. That mark isn't held: moving it moves
 // the whole part, and changes no difference.
-pub data AdjustedMark { position: Size, micrometres: Int }
+pub data AdjustedMark { position: Size, micrometres: Micrometres }
 
 // All that's known about the rise from one mark to another. Links in parallel simply add up.
 data Link { weight: F64 = 0.0, weighted_rise: F64 = 0.0 }
@@ -158,7 +161,7 @@ fn part_of(positions: [Size], heights: [F64]) -> Part {
 
   origin = heights[positions[0]]
   marks = positions.map(position => {
-    micrometres = (heights[position] - origin).round().to_int()
+    micrometres = (heights[position] - origin).round().to_int(-(1 << 59), 1 << 59)
       else panic("an adjusted height is no more than the rises add up to")
     AdjustedMark { position, micrometres }
   })

@@ -16,16 +16,18 @@ pub type Verdict = confirmed | disturbed | unsettled
 
 // The rules, as the claims state them.
 
-spec fn fits(tie: Tie, shift: Int) -> Bool { -tie.tolerance <= tie.offset - shift <= tie.tolerance }
+pub spec fn fits(tie: Tie, shift: Int) -> Bool {
+  -tie.tolerance <= tie.offset - shift <= tie.tolerance
+}
 
-spec fn support(ties: [Tie], shift: Int) -> Int { ties.count(tie => fits(tie, shift)) }
+pub spec fn support(ties: [Tie], shift: Int) -> Int { ties.count(tie => fits(tie, shift)) }
 
-spec fn is_largest(ties: [Tie], shift: Int) -> Bool {
+pub spec fn is_largest(ties: [Tie], shift: Int) -> Bool {
   every other: Int { support(ties, other) <= support(ties, shift) }
 }
 
 // True if no other largest set agrees at a lower shift.
-spec fn is_lowest(ties: [Tie], shift: Int) -> Bool {
+pub spec fn is_lowest(ties: [Tie], shift: Int) -> Bool {
   every lower: Int {
     if lower < shift and is_largest(ties, lower) {
       every tie in ties { fits(tie, lower) == fits(tie, shift) }
@@ -35,7 +37,7 @@ spec fn is_lowest(ties: [Tie], shift: Int) -> Bool {
 
 // True if the ties that agree with `shift` would all allow it to move up as far as down, or by one
 // micrometre more.
-spec fn is_centered(ties: [Tie], shift: Int) -> Bool {
+pub spec fn is_centered(ties: [Tie], shift: Int) -> Bool {
   members = ties.filter(tie => fits(tie, shift))
   room_up = members.map(tie => tie.offset + tie.tolerance - shift).min() else return false
   room_down = members.map(tie => shift - tie.offset + tie.tolerance).min() else return false
@@ -43,13 +45,13 @@ spec fn is_centered(ties: [Tie], shift: Int) -> Bool {
 }
 
 // Any height agrees with itself, so it takes two to confirm one.
-spec fn is_confirmed(ties: [Tie], tie: Tie) -> Bool {
+pub spec fn is_confirmed(ties: [Tie], tie: Tie) -> Bool {
   every shift: Int {
     if is_largest(ties, shift) { fits(tie, shift) and support(ties, shift) >= 2 }
   }
 }
 
-spec fn is_disturbed(ties: [Tie], tie: Tie) -> Bool {
+pub spec fn is_disturbed(ties: [Tie], tie: Tie) -> Bool {
   every shift: Int {
     if is_largest(ties, shift) { not fits(tie, shift) }
   }
@@ -62,7 +64,7 @@ spec fn has_same_verdict(before: [Tie], after: [Tie], tie: Tie) -> Bool {
     and is_disturbed(after, tie) == is_disturbed(before, tie)
 }
 
-spec fn dropping_changes_nothing(ties: [Tie], dropped: Int) -> Bool {
+pub spec fn dropping_changes_nothing(ties: [Tie], dropped: Int) -> Bool {
   every at, tie in ties {
     at == dropped or has_same_verdict(ties, without(ties, dropped), tie)
   }

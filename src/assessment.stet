@@ -1,4 +1,6 @@
 // Adjusts a network, and reports on each of its benchmarks.
+part assessment_rules
+
 import ./adjustment { AdjustedMark }
 import ./agreement { Tie, Verdict }
 import ./network { ListedMark, ListedRun, Listing, Network }
@@ -40,37 +42,7 @@ pub fn assess(survey: Network, rule: readonly fn(Order) -> Factor) -> Report {
   Report { findings }
 }
 
-spec fn touches(run: ListedRun, position: Int) -> Bool {
-  run.from == position or run.to == position
-}
-
-spec fn tolerance_of(run: ListedRun, rule: readonly fn(Order) -> Factor) -> Tolerance {
-  tolerance.of_run(rule(run.observation.order), run.observation.length)
-}
-
-// The least tolerance of the runs that touch a mark, or none if no run does.
-spec fn tightest_of(
-  runs: [ListedRun],
-  position: Int,
-  rule: readonly fn(Order) -> Factor,
-) -> Tolerance? {
-  claim every run in runs {
-    if touches(run, position) { result is some(least) and least <= tolerance_of(run, rule) }
-  }
-
-  claim result is none
-    or any run in runs { touches(run, position) and result == tolerance_of(run, rule) }
-
-  last = runs.last() else return none
-  earlier = tightest_of(runs[..runs.size - 1], position, rule)
-  if not touches(last, position) { return earlier }
-  if earlier is some(least) and least <= tolerance_of(last, rule) {
-    least
-  } else {
-    tolerance_of(last, rule)
-  }
-}
-
+// Returns, for each mark, the least tolerance of the runs that touch it, or none if no run does.
 fn tightest_tolerances(listing: Listing, rule: readonly fn(Order) -> Factor) -> List<Tolerance?> {
   claim result.size == listing.marks.size
   claim every position, allowed in result { allowed == tightest_of(listing.runs, position, rule) }
@@ -98,11 +70,37 @@ fn assess_part(
   marks: [ListedMark],
   tolerances: [Tolerance?],
 ) -> List<Finding> {
-  var findings = shape.map(mark => uncompared(part, marks[mark.position], shape.size))
+  proved require shape.size > 0 and tolerances.size == marks.size
+  proved require every mark in shape { mark.position < marks.size }
+  claim result.size == shape.size
+  claim every at, finding in result {
+    finding.part == part
+      and finding.name == marks[shape[at].position].name
+      and finding.published == marks[shape[at].position].published
+  }
+
+  claim judges(result, shape, marks, tolerances)
+
+  var findings =
+    shape.map(mark => uncompared(part, marks[mark.position], tolerances[mark.position]))
+  spec blank = findings
 
   // Each tie is kept with the position of its finding.
   var tied = List<(Size, Tie)>()
   for at, mark in shape {
+    invariant tied.map(((_, tie)) => tie) == ties_of(shape[..at], marks, tolerances)
+    invariant every index, entry in tied {
+      entry.0 < at
+        and tie_of(shape[entry.0], marks, tolerances) == entry.1
+        and ties_of(shape[..entry.0], marks, tolerances).size == index
+    }
+
+    invariant every earlier in 0..at {
+      tie_of(shape[earlier], marks, tolerances) is none
+        or (tied.get(ties_of(shape[..earlier], marks, tolerances).size) is some(entry)
+          and entry.0 == earlier)
+    }
+
     published = marks[mark.position].published else continue
     allowed = tolerances[mark.position] else continue
     tied.push(
@@ -111,13 +109,39 @@ fn assess_part(
   }
 
   if tied.is_empty() { return findings }
-  found = agreement.search(tied.map(((_, tie)) => tie))
+  ties = tied.map(((_, tie)) => tie)
+  found = agreement.search(ties)
   for at, mark in shape {
+    invariant findings.size == shape.size
+    invariant every k, finding in findings {
+      finding == Finding { ..blank[k], adjusted: finding.adjusted }
+        and (k >= at
+          or (finding.adjusted is some(height)
+            and height.units == shape[k].micrometres + found.shift))
+    }
+
     findings[at].adjusted = Metres.units(mark.micrometres + found.shift)
   }
 
+  spec shifted = findings
   if tied.size == 1 { return findings }
   for index, (at, tie) in tied {
+    invariant findings.size == shape.size
+    invariant every k, finding in findings {
+      finding.name == shifted[k].name
+        and finding.part == part
+        and finding.published == shifted[k].published
+        and finding.adjusted == shifted[k].adjusted
+    }
+
+    invariant every k, finding in findings {
+      tie_of(shape[k], marks, tolerances) is not none or finding == shifted[k]
+    }
+
+    invariant every done in 0..index {
+      is_compared(findings[tied[done].0], ties, done, found.shift)
+    }
+
     standing = found.standings[index]
     findings[at].verdict = standing.verdict
     findings[at].is_held = standing.is_held
@@ -132,11 +156,11 @@ fn assess_part(
 }
 
 // Returns the finding that a mark keeps unless its height can be compared with another.
-fn uncompared(part: Size, mark: ListedMark, part_size: Size) -> Finding {
+fn uncompared(part: Size, mark: ListedMark, allowed: Tolerance?) -> Finding {
   ListedMark { name, published } = mark
   grounds: Grounds = if published is none {
     :no_height
-  } else if part_size == 1 {
+  } else if allowed is none {
     :no_run
   } else {
     :no_other_height

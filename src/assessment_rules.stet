@@ -1,0 +1,97 @@
+// What a report has to say, as the claims on `assess` state it.
+part of assessment
+
+spec fn touches(run: ListedRun, position: Int) -> Bool {
+  run.from == position or run.to == position
+}
+
+spec fn tolerance_of(run: ListedRun, rule: readonly fn(Order) -> Factor) -> Tolerance {
+  tolerance.of_run(rule(run.observation.order), run.observation.length)
+}
+
+// The least tolerance of the runs that touch a mark, or none if no run does.
+spec fn tightest_of(
+  runs: [ListedRun],
+  position: Int,
+  rule: readonly fn(Order) -> Factor,
+) -> Tolerance? {
+  claim every run in runs {
+    if touches(run, position) { result is some(least) and least <= tolerance_of(run, rule) }
+  }
+
+  claim result is none
+    or any run in runs { touches(run, position) and result == tolerance_of(run, rule) }
+
+  last = runs.last() else return none
+  earlier = tightest_of(runs[..runs.size - 1], position, rule)
+  if not touches(last, position) { return earlier }
+  if earlier is some(least) and least <= tolerance_of(last, rule) {
+    least
+  } else {
+    tolerance_of(last, rule)
+  }
+}
+
+// A mark is tied to the shape if it has both a published height and a tolerance.
+spec fn tie_of(mark: AdjustedMark, marks: [ListedMark], tolerances: [Tolerance?]) -> Tie? {
+  published = try (try marks.get(mark.position)).published
+  allowed = try try tolerances.get(mark.position)
+  Tie { offset: published.units - mark.micrometres, tolerance: u32(allowed.units) }
+}
+
+spec fn ties_of(shape: [AdjustedMark], marks: [ListedMark], tolerances: [Tolerance?]) -> [Tie] {
+  shape.filter_map(mark => tie_of(mark, marks, tolerances))
+}
+
+// True if a finding has the figures and the verdict of the tie at `index`.
+spec fn is_compared(finding: Finding, ties: [Tie], index: Int, shift: Int) -> Bool {
+  tie = ties.get(index) else return false
+  finding.grounds is :compared(comparison)
+    and comparison.residual.units == tie.offset - shift
+    and comparison.tolerance.units == tie.tolerance
+    and comparison.is_in_agreeing_set == agreement.fits(tie, shift)
+    and (finding.verdict == :confirmed) == agreement.is_confirmed(ties, tie)
+    and (finding.verdict == :disturbed) == agreement.is_disturbed(ties, tie)
+    and finding.is_held
+      == (agreement.is_confirmed(ties, tie) and agreement.dropping_changes_nothing(ties, index))
+}
+
+// True if a finding is unsettled, and gives the first thing that's lacking as the reason.
+spec fn is_uncompared(finding: Finding, has_run: Bool) -> Bool {
+  finding.verdict == :unsettled and not finding.is_held and match finding.grounds {
+    :compared(_) => false
+    :no_height => finding.published is none
+    :no_run => finding.published is not none and not has_run
+    :no_other_height => finding.published is not none and has_run
+  }
+}
+
+// True if `findings` are the right ones for the marks of one part's shape, in the same order.
+spec fn judges(
+  findings: [Finding],
+  shape: [AdjustedMark],
+  marks: [ListedMark],
+  tolerances: [Tolerance?],
+) -> Bool {
+  if shape.size == 0 or findings.size != shape.size { return false }
+  ties = ties_of(shape, marks, tolerances)
+  shift = (findings[0].adjusted else 0).units - shape[0].micrometres
+  (ties.size == 0
+      or (agreement.is_largest(ties, shift)
+        and agreement.is_lowest(ties, shift)
+        and agreement.is_centered(ties, shift)))
+    and (every at, mark in shape {
+      if findings[at].adjusted is some(height) {
+        ties.size > 0 and height.units == mark.micrometres + shift
+      } else {
+        ties.size == 0
+      }
+    })
+    and every at, mark in shape {
+      if ties.size >= 2 and tie_of(mark, marks, tolerances) is not none {
+        is_compared(findings[at], ties, ties_of(shape[..at], marks, tolerances).size, shift)
+      } else {
+        is_uncompared(findings[at], tolerances.get(mark.position) is some(some(_)))
+      }
+    }
+}
