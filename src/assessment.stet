@@ -1,5 +1,5 @@
 // Adjusts a network, and reports on each of its benchmarks.
-part assessment_rules
+part assessment_proofs, assessment_rules
 
 import ./adjustment { AdjustedMark }
 import ./agreement { Tie, Verdict }
@@ -30,15 +30,69 @@ pub data Comparison { residual: Millimetres, tolerance: Tolerance, is_in_agreein
 
 // Asks `rule` once for each order's factor, as `tolerance.standard_rule` gives it.
 pub fn assess(survey: Network, rule: readonly fn(Order) -> Factor) -> Report {
+  spec listed = survey.listing()
+
+  // It has each benchmark once, in order of name, with its published height.
+  claim result.findings.size == listed.marks.size
+  claim every at, finding in result.findings {
+    finding.name == listed.marks[at].name and finding.published == listed.marks[at].published
+  }
+
+  // Each part is judged by its own shape, and each mark by the tightest tolerance of its runs.
+  claim every at, part in adjustment.adjust(listed.marks.size, listed.runs) {
+    reports_on_part(result.findings, at + 1, part.marks, listed.marks, tolerances_of(listed, rule))
+  }
+
   listing = survey.listing()
   tolerances = tightest_tolerances(listing, rule)
+  prove tolerances == tolerances_of(listed, rule)
+  parts = adjustment.adjust(listing.marks.size, listing.runs)
 
   var findings = List<Finding>()
-  for at, part in adjustment.adjust(listing.marks.size, listing.runs) {
-    findings.append(assess_part(at + 1, part.marks, listing.marks, tolerances))
+  spec var by_part = List<List<Finding>>()
+  for at, part in parts {
+    invariant by_part.size == at
+    invariant every done, found in by_part {
+      are_findings_on(found, done + 1, parts[done].marks, listing.marks)
+        and judges(found, parts[done].marks, listing.marks, tolerances)
+    }
+
+    invariant every found in by_part {
+      every finding in found { findings.has(finding) }
+    }
+
+    invariant every finding in findings {
+      any done in 0..at {
+        any mark in parts[done].marks { finding.name == listing.marks[mark.position].name }
+      }
+    }
+
+    invariant findings.all_distinct(finding => finding.name)
+
+    found = assess_part(at + 1, part.marks, listing.marks, tolerances)
+    spec by_part = by_part + [found]
+    prove found.all_distinct(finding => finding.name)
+    prove every finding in findings {
+      every other in found { finding.name != other.name }
+    }
+
+    findings.append(found)
+  }
+
+  prove every finding in findings {
+    any mark in listing.marks { mark.name == finding.name }
+  }
+
+  prove every position in 0..listing.marks.size {
+    any finding in findings { listing.marks[position].name == finding.name }
   }
 
   findings.sort_by(finding => finding.name[..])
+  proof names_line_up(findings, listing.marks)
+  prove every at, part in parts {
+    part.marks.map(mark => findings[mark.position]) == by_part[at]
+  }
+
   Report { findings }
 }
 
@@ -72,13 +126,7 @@ fn assess_part(
 ) -> List<Finding> {
   proved require shape.size > 0 and tolerances.size == marks.size
   proved require every mark in shape { mark.position < marks.size }
-  claim result.size == shape.size
-  claim every at, finding in result {
-    finding.part == part
-      and finding.name == marks[shape[at].position].name
-      and finding.published == marks[shape[at].position].published
-  }
-
+  claim are_findings_on(result, part, shape, marks)
   claim judges(result, shape, marks, tolerances)
 
   var findings =

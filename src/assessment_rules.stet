@@ -32,6 +32,10 @@ spec fn tightest_of(
   }
 }
 
+spec fn tolerances_of(listing: Listing, rule: readonly fn(Order) -> Factor) -> [Tolerance?] {
+  range_list(0, listing.marks.size).map(position => tightest_of(listing.runs, position, rule))
+}
+
 // A mark is tied to the shape if it has both a published height and a tolerance.
 spec fn tie_of(mark: AdjustedMark, marks: [ListedMark], tolerances: [Tolerance?]) -> Tie? {
   published = try (try marks.get(mark.position)).published
@@ -66,7 +70,23 @@ spec fn is_uncompared(finding: Finding, has_run: Bool) -> Bool {
   }
 }
 
-// True if `findings` are the right ones for the marks of one part's shape, in the same order.
+// True if `findings` are about the marks of this part's shape, in the same order.
+spec fn are_findings_on(
+  findings: [Finding],
+  part: Int,
+  shape: [AdjustedMark],
+  marks: [ListedMark],
+) -> Bool {
+  findings.size == shape.size and every at, finding in findings {
+    marks.get(shape[at].position) is some(mark)
+      and finding.part == part
+      and finding.name == mark.name
+      and finding.published == mark.published
+  }
+}
+
+// True if `findings` have the right figures and verdicts for the marks of one part's shape. The
+// whole shape is moved by one shift, which is the one that `agreement.search` claims to find.
 spec fn judges(
   findings: [Finding],
   shape: [AdjustedMark],
@@ -94,4 +114,17 @@ spec fn judges(
         is_uncompared(findings[at], tolerances.get(mark.position) is some(some(_)))
       }
     }
+}
+
+// True if a whole report's `findings` are right about one part.
+spec fn reports_on_part(
+  findings: [Finding],
+  part: Int,
+  shape: [AdjustedMark],
+  marks: [ListedMark],
+  tolerances: [Tolerance?],
+) -> Bool {
+  if any mark in shape { mark.position >= findings.size } { return false }
+  own = shape.map(mark => findings[mark.position])
+  are_findings_on(own, part, shape, marks) and judges(own, shape, marks, tolerances)
 }
