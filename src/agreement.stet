@@ -57,9 +57,9 @@ pub spec fn is_disturbed(ties: [Tie], tie: Tie) -> Bool {
   }
 }
 
-spec fn without(ties: [Tie], dropped: Int) -> [Tie] { ties[..dropped] + ties[dropped + 1..] }
+pub spec fn without(ties: [Tie], dropped: Int) -> [Tie] { ties[..dropped] + ties[dropped + 1..] }
 
-spec fn has_same_verdict(before: [Tie], after: [Tie], tie: Tie) -> Bool {
+pub spec fn has_same_verdict(before: [Tie], after: [Tie], tie: Tie) -> Bool {
   is_confirmed(after, tie) == is_confirmed(before, tie)
     and is_disturbed(after, tie) == is_disturbed(before, tie)
 }

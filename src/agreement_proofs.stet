@@ -256,3 +256,10 @@ proof fn effect_of_dropping(ties: [Tie], leaders: Leaders, dropped: Int) {
     }
   }
 }
+
+pub proof fn a_lone_tie_is_unsettled(ties: [Tie]) {
+  require ties.size == 1
+  claim not is_confirmed(ties, ties[0]) and not is_disturbed(ties, ties[0])
+
+  prove is_largest(ties, ties[0].offset)
+}

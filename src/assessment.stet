@@ -43,6 +43,9 @@ pub fn assess(survey: Network, rule: readonly fn(Order) -> Factor) -> Report {
     reports_on_part(result.findings, at + 1, part.marks, listed.marks, tolerances_of(listed, rule))
   }
 
+  // Whatever the rules above say, nobody is shown a verdict that its own figures contradict.
+  claim every finding in result.findings { is_borne_out(finding) }
+
   listing = survey.listing()
   tolerances = tightest_tolerances(listing, rule)
   prove tolerances == tolerances_of(listed, rule)
@@ -52,6 +55,7 @@ pub fn assess(survey: Network, rule: readonly fn(Order) -> Factor) -> Report {
   spec var by_part = List<List<Finding>>()
   for at, part in parts {
     invariant by_part.size == at
+    invariant every finding in findings { is_borne_out(finding) }
     invariant every done, found in by_part {
       are_findings_on(found, done + 1, parts[done].marks, listing.marks)
         and judges(found, parts[done].marks, listing.marks, tolerances)
@@ -70,6 +74,7 @@ pub fn assess(survey: Network, rule: readonly fn(Order) -> Factor) -> Report {
     invariant findings.all_distinct(finding => finding.name)
 
     found = assess_part(at + 1, part.marks, listing.marks, tolerances)
+    proof judged_findings_are_borne_out(found, at + 1, part.marks, listing.marks, tolerances)
     spec by_part = by_part + [found]
     prove found.all_distinct(finding => finding.name)
     prove every finding in findings {

@@ -25,3 +25,37 @@ proof fn names_line_up(findings: [Finding], marks: [ListedMark]) {
     (a, b) => a < b,
   )
 }
+
+// A mark's tie comes after those of the marks before it.
+proof fn ties_around(
+  shape: [AdjustedMark],
+  marks: [ListedMark],
+  tolerances: [Tolerance?],
+  at: Int,
+) {
+  require 0 <= at < shape.size
+
+  spec earlier = ties_of(shape[..at], marks, tolerances)
+  spec later = ties_of(shape[at + 1..], marks, tolerances)
+  claim ties_of(shape, marks, tolerances)
+    == if tie_of(shape[at], marks, tolerances) is some(tie) {
+      earlier + [tie] + later
+    } else {
+      earlier + later
+    }
+}
+
+proof fn judged_findings_are_borne_out(
+  findings: [Finding],
+  part: Int,
+  shape: [AdjustedMark],
+  marks: [ListedMark],
+  tolerances: [Tolerance?],
+) {
+  require are_findings_on(findings, part, shape, marks), judges(findings, shape, marks, tolerances)
+  claim every finding in findings { is_borne_out(finding) }
+
+  prove every at, finding in findings { is_borne_out(finding) } by {
+    ties_around(shape, marks, tolerances, at)
+  }
+}

@@ -128,3 +128,62 @@ spec fn reports_on_part(
   own = shape.map(mark => findings[mark.position])
   are_findings_on(own, part, shape, marks) and judges(own, shape, marks, tolerances)
 }
+
+// What a reader can check from one finding alone.
+spec fn is_borne_out(finding: Finding) -> Bool {
+  if finding.is_held and finding.verdict != :confirmed { return false }
+  :compared(comparison) = finding.grounds else return finding.verdict == :unsettled
+  published = finding.published else return false
+  adjusted = finding.adjusted else return false
+  is_within = comparison.residual.units.abs() <= comparison.tolerance.units
+  comparison.residual.units == published.units - adjusted.units
+    and comparison.is_in_agreeing_set == is_within
+    and finding.verdict != if is_within { :disturbed } else { :confirmed }
+}
+
+// Withdrawing the published height of a held mark changes no other verdict in its part. The shape
+// and the tolerances come from the runs, so they stay as they were.
+pub proof fn a_held_height_can_be_withdrawn(
+  before: [Finding],
+  after: [Finding],
+  shape: [AdjustedMark],
+  marks: [ListedMark],
+  remaining: [ListedMark],
+  tolerances: [Tolerance?],
+  held: Int,
+) {
+  require 0 <= held < shape.size, remaining.size == marks.size
+  require every at, mark in shape {
+    mark.position < marks.size
+      and remaining[mark.position].published
+        == if at == held { none } else { marks[mark.position].published }
+  }
+
+  require judges(before, shape, marks, tolerances), before[held].is_held
+  require judges(after, shape, remaining, tolerances)
+  claim every at in 0..shape.size { at == held or after[at].verdict == before[at].verdict }
+
+  ties = ties_of(shape, marks, tolerances)
+  index = ties_of(shape[..held], marks, tolerances).size
+  prove ties.size >= 2 and tie_of(shape[held], marks, tolerances) is not none
+  prove agreement.dropping_changes_nothing(ties, index)
+  prove ties_of(shape[..held], remaining, tolerances) == ties_of(shape[..held], marks, tolerances)
+  prove ties_of(shape[held + 1..], remaining, tolerances)
+    == ties_of(shape[held + 1..], marks, tolerances)
+  ties_around(shape, marks, tolerances, held)
+  ties_around(shape, remaining, tolerances, held)
+  rest = ties_of(shape, remaining, tolerances)
+  prove rest == agreement.without(ties, index)
+  prove every at in 0..shape.size { at == held or after[at].verdict == before[at].verdict } by {
+    if at != held and tie_of(shape[at], marks, tolerances) is some(tie) {
+      ties_around(shape, marks, tolerances, at)
+      ties_around(shape, remaining, tolerances, at)
+      other = ties_of(shape[..at], marks, tolerances).size
+      prove ties[other] == tie
+      prove rest[ties_of(shape[..at], remaining, tolerances).size] == tie
+      prove other != index
+      prove agreement.has_same_verdict(ties, rest, tie)
+      if rest.size == 1 { agreement.a_lone_tie_is_unsettled(rest) }
+    }
+  }
+}
