@@ -69,3 +69,32 @@ test "a damaged field book is added whole or not at all" (position: u8, new_byte
 
   expect survey.listing().runs.size == 3
 }
+
+// These names need quotes, or differ only in case.
+const names: List<Text> = ["A", "a", "Mill, east", `the "Oak"`, "Église"]
+
+type Mark = Int where 0 <= it < 5
+data Leveling { from: Mark, to: Mark, observation: Observation }
+
+fn quoted(name: Str) -> Text { "\"{name.replace(`"`, `""`)}\"" }
+
+test "every row is read exactly as it was written" (heights: [Height?; 5], runs: List<Leveling>) {
+  var expected = Network(), published_list = "name,height_m\n", field_book = Text(run_header)
+  for at, height in heights {
+    expected.add_benchmark(names[at], height)
+    published_list.add("{quoted(names[at])},{height.map(metres => "{metres}") else ""}\n")
+  }
+
+  // The first run is repeated, and has to count twice.
+  for Leveling { from, to, observation } in runs + runs.first_items(1) {
+    if from == to { continue }
+    expected.add_run(names[from], names[to], observation)
+    Observation { rise, length, order } = observation
+    field_book.add("{quoted(names[from])},{quoted(names[to])},{rise},{length},{order.name}\n")
+  }
+
+  var survey = Network()
+  add_benchmarks(edit survey, published_list)
+  add_runs(edit survey, field_book)
+  expect survey.listing() == expected.listing()
+}
