@@ -170,7 +170,6 @@ fn centered(ties: [Tie], shift: Shift) -> Shift {
   low = members.map(tie => tie.lowest_shift()).max() else panic("a largest set has a member")
   high = members.map(tie => tie.highest_shift()).min() else panic("a largest set has a member")
   middle = (low + high).floor_div(2)
-  prove is_within(ties, shift, middle)
   proof subset_is_no_larger(ties, shift, middle)
   proof middle_is_centered(ties, middle, low, high)
   middle

@@ -105,13 +105,7 @@ proof fn lowest_leader_is_lowest(ties: [Tie], leaders: Leaders, lowest: Int, shi
       is_within(ties, lower, lowest) and is_within(ties, lowest, lower)
     }
   } by {
-    prove support(ties, lower) == leaders.size
-    if lower < lowest {
-      prove has_set_of(ties, leaders.shifts, lower)
-      subset_is_no_larger(ties, lower, lowest)
-    } else {
-      subset_is_no_larger(ties, lowest, lower)
-    }
+    if lower >= lowest { subset_is_no_larger(ties, lowest, lower) }
   }
 }
 

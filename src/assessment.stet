@@ -109,13 +109,11 @@ fn tightest_tolerances(listing: Listing, rule: readonly fn(Order) -> Factor) -> 
   factors = Order.all.map(order => rule(order))
   var tightest = List<Tolerance?>.filled(listing.marks.size, none)
   for done, run in listing.runs {
-    invariant tightest.size == listing.marks.size
     invariant every position, allowed in tightest {
       allowed == tightest_of(listing.runs[..done], position, rule)
     }
 
     allowed = tolerance.of_run(factors[Int(run.observation.order)], run.observation.length)
-    prove allowed == tolerance.of_run(rule(run.observation.order), run.observation.length)
     tightest[run.from] = min(tightest[run.from] else allowed, allowed)
     tightest[run.to] = min(tightest[run.to] else allowed, allowed)
   }

@@ -165,23 +165,16 @@ pub proof fn a_held_height_can_be_withdrawn(
 
   ties = ties_of(shape, marks, tolerances)
   index = ties_of(shape[..held], marks, tolerances).size
-  prove ties.size >= 2 and tie_of(shape[held], marks, tolerances) is not none
-  prove agreement.dropping_changes_nothing(ties, index)
   prove ties_of(shape[..held], remaining, tolerances) == ties_of(shape[..held], marks, tolerances)
   prove ties_of(shape[held + 1..], remaining, tolerances)
     == ties_of(shape[held + 1..], marks, tolerances)
-  ties_around(shape, marks, tolerances, held)
   ties_around(shape, remaining, tolerances, held)
   rest = ties_of(shape, remaining, tolerances)
   prove rest == agreement.without(ties, index)
   prove every at in 0..shape.size { at == held or after[at].verdict == before[at].verdict } by {
     if at != held and tie_of(shape[at], marks, tolerances) is some(tie) {
-      ties_around(shape, marks, tolerances, at)
       ties_around(shape, remaining, tolerances, at)
-      other = ties_of(shape[..at], marks, tolerances).size
-      prove ties[other] == tie
       prove rest[ties_of(shape[..at], remaining, tolerances).size] == tie
-      prove other != index
       prove agreement.has_same_verdict(ties, rest, tie)
       if rest.size == 1 { agreement.a_lone_tie_is_unsettled(rest) }
     }

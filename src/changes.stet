@@ -54,11 +54,7 @@ fn statuses(report: Report) -> Map<Text, Status> {
   claim every name: Text { result.get(name) == status_in(report.findings, name) }
 
   var by_name = Map<Text, Status>()
-  for done, finding in report.findings {
-    invariant every name: Text {
-      by_name.get(name) == status_in(report.findings[..done], name)
-    }
-
+  for finding in report.findings {
     by_name[finding.name] = Status { verdict: finding.verdict, is_held: finding.is_held }
   }
 
