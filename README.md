@@ -68,19 +68,36 @@ test "a looser tolerance clears a mark" {
 
 ## What's proved, and what's tested
 Proved:
-- A run's tolerance is the least whole number of micrometres that's at least factor × √km.
-- Every run joins two different marks that are still there. Retiring a mark removes just that mark
-  and the runs that touch it. A change that's refused, or a file that is, leaves the network as it was.
-- Given each height's offset from the shape, and its tolerance:
-  - a height agrees exactly when its residual is within its tolerance, and no other shift of the
-    shape agrees with more heights;
-  - the verdicts are as in the table, and none contradicts its residual;
+- **Tolerances.** A run's tolerance is the least whole number of micrometres that's at least
+  factor × √km.
+- **The network.** Every run joins two different marks that are still there. Adding a benchmark or
+  a run adds just that one, as it was given. Retiring a mark removes just that mark and the runs
+  that touch it. A change that's refused, or a file that is, leaves the network as it was.
+- **What's adjusted.** The adjustment is given just the network's marks and runs, with each run as
+  often as it was added, and it puts each mark in exactly one part.
+- **The report** from `assess` has each benchmark once, in order of name, with its published height.
+  Whatever parts and shapes the adjustment finds:
+  - a benchmark that's compared has the tightest tolerance of its runs, and its residual is its
+    published height less its adjusted one;
+  - a height is in the agreeing set exactly when its residual is within its tolerance, and no other
+    shift of the shape agrees with more heights;
+  - a part's adjusted heights are its shape, shifted as a whole to the middle of the range that the
+    lowest largest set allows, rounded down;
+  - the verdicts are as in the table, and none contradicts its residual. A benchmark is left
+    uncompared only for the reason that's given: no height, no run, or no other height in its part;
   - a benchmark is held fixed exactly when it's confirmed and dropping it changes no other verdict.
+    If its part is judged again without its published height, the other verdicts are the same.
+- **The list of changes** has just the benchmarks whose verdict or held flag differs between two
+  reports, or that only one has. Each is there once, in order of name, with both statuses.
+
+The proofs cover calls that return, so they don't rule out a panic. Overflow and indexes that the
+compiler couldn't rule out are checked at run time. `assess` is proved for the tolerance rule that
+the command passes it, with any factors, and not for other functions that a caller may pass.
 
 Only tested:
-- The adjustment, which uses floating point. On small networks it's compared with an exact solution.
-- Working out those offsets, choosing each benchmark's tolerance from its runs, and carrying the
-  search's answers into the report.
-- The list of changes, reading the files, and printing.
-
-Overflow and indexes that the compiler couldn't rule out are checked at run time.
+- That the parts are the connected ones, and that each shape is the least-squares one, which is
+  worked out in floating point. Both are compared with exact solutions, on generated networks of up
+  to 16 marks in several parts, and on ones of 200 marks that are built around a known answer.
+- That the order and the direction of the runs don't matter.
+- Reading the files, the command's options and exit codes, and printing. Generated options are
+  compared with making the same changes in the files.
