@@ -35,13 +35,20 @@ pub spec fn is_lowest(ties: [Tie], shift: Int) -> Bool {
   }
 }
 
-// True if the ties that agree with `shift` would all allow it to move up as far as down, or by one
-// micrometre more.
+// True if `shift` is the middle, rounded down, of the range that all its agreeing ties allow.
 pub spec fn is_centered(ties: [Tie], shift: Int) -> Bool {
-  members = ties.filter(tie => fits(tie, shift))
-  room_up = members.map(tie => tie.offset + tie.tolerance - shift).min() else return false
-  room_down = members.map(tie => shift - tie.offset + tie.tolerance).min() else return false
-  room_down <= room_up <= room_down + 1
+  any first in ties {
+    any last in ties {
+      low = first.offset - first.tolerance
+      high = last.offset + last.tolerance
+      fits(first, shift)
+        and fits(last, shift)
+        and 0 <= (high - shift) - (shift - low) <= 1
+        and every tie in ties {
+          if fits(tie, shift) { fits(tie, low) and fits(tie, high) }
+        }
+    }
+  }
 }
 
 // Any height agrees with itself, so it takes two to confirm one.
