@@ -45,11 +45,12 @@ that can't be read, and 3 if output was lost. A grid of 14,400 marks takes about
 one of 100,000 about 20 seconds.
 
 ## The library
+Add it to your project with `stet add DIR county/benchtie`, where DIR is this folder.
 ```stet
-import ./assessment { assess }
-import ./changes
-import ./network { Network, Observation }
-import ./tolerance
+import county/benchtie { assess }
+import county/benchtie/changes
+import county/benchtie/network { Network, Observation }
+import county/benchtie/tolerance
 
 test "a looser tolerance clears a mark" {
   var survey = Network()
