@@ -5,12 +5,12 @@
 import cli
 import io
 import system
-import ./assessment
-import ./changes
-import ./loading { BadInput }
-import ./network { Network }
-import ./printing
-import ./tolerance { Factor, Millimetres, Order }
+import benchtie
+import benchtie/changes
+import benchtie/loading { BadInput }
+import benchtie/network { Network }
+import benchtie/printing
+import benchtie/tolerance { Factor, Millimetres, Order }
 
 // Reports which published benchmark heights agree with the leveling. With --add-runs, --retire or
 // --new-tolerance, it also lists the verdicts that those change.
@@ -66,14 +66,14 @@ fn load(file: cli.File, add: fn(Str) fails BadInput) {
 }
 
 // Runs are added first, so that retiring a mark also takes away any new runs that touch it.
-fn assess_changed(take survey: Network, options: Options) -> assessment.Report {
+fn assess_changed(take survey: Network, options: Options) -> benchtie.Report {
   for file in options.added_runs { load(file, text => loading.add_runs(edit survey, text)) }
   for name in Set.of(options.retired) {
     survey.retire(name) catch refusal { fail Failure.bad_input("--retire: {refusal.message()}") }
   }
 
   factors = options.tolerances + options.new_tolerances
-  assessment.assess(survey, order => factor_of(order, factors))
+  benchtie.assess(survey, order => factor_of(order, factors))
 }
 
 fn run(options: Options) {
@@ -81,7 +81,7 @@ fn run(options: Options) {
   load(options.published_list, text => loading.add_benchmarks(edit survey, text))
   load(options.field_book, text => loading.add_runs(edit survey, text))
 
-  before = assessment.assess(survey, order => factor_of(order, options.tolerances))
+  before = benchtie.assess(survey, order => factor_of(order, options.tolerances))
   output = if options.has_changes() {
     after = assess_changed(survey, options)
     "{printing.report_text(after)}\n{printing.changes_text(changes.between(before, after))}"
