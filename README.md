@@ -18,9 +18,10 @@ The runs are taken as they are, so check loop closures first: a blunder can make
 disturbed.
 
 ## The command
-Build it with `stet build`, and try the sample:
+Build it, and try the sample:
 
-    tmp/main sample/field_book.csv sample/published.csv
+    stet build src/benchtie/main.stet -o tmp/benchtie
+    tmp/benchtie sample/field_book.csv sample/published.csv
 
     Benchmark  Part  Published m  Adjusted m  Residual mm  Tolerance mm  Verdict
     BRIDGE        1    98.412000   98.415062       -3.062        11.385  confirmed, held fixed
@@ -37,8 +38,8 @@ The factors are 4, 8 and 12 mm per √km, unless you set one, as in `--tolerance
 what a change does, use `--add-runs`, `--retire` or `--new-tolerance`, as often as you like. The
 report is then on the changed network, and ends with the verdicts that changed. No file is written.
 
-    tmp/main sample/field_book.csv sample/published.csv --add-runs sample/new_runs.csv
-    tmp/main sample/field_book.csv sample/published.csv --retire MILL --new-tolerance second=6
+    tmp/benchtie sample/field_book.csv sample/published.csv --add-runs sample/new_runs.csv
+    tmp/benchtie sample/field_book.csv sample/published.csv --retire MILL --new-tolerance second=6
 
 It exits with 0 whatever the verdicts are, 1 for a mistake in the data, 2 for a bad option or a file
 that can't be read, and 3 if output was lost. A grid of 14,400 marks takes about half a second, and
@@ -65,7 +66,8 @@ test "a looser tolerance clears a mark" {
   expect changes.between(before, after).any(change => change.name == "MILL")
 }
 ```
-`Network.retire` removes a mark, `loading` reads the CSV files, and `printing` writes the report.
+`Network.retire` removes a mark, the module `loading` reads the CSV files, and `printing` writes the
+report.
 
 ## What's proved, and what's tested
 Proved:

@@ -8,6 +8,6 @@ cd "$caller"
 
 head -n 1 "$library/package.stet" > package.stet
 awk '/^```/ { inside = $0 == "```stet"; next } inside' "$library/README.md" > example.stet
+grep -q '^test ' example.stet
 stet add "$library" county/benchtie
-stet test example.stet > log 2>&1 || { cat log; exit 1; }
-grep -q '1 test passed' log
+stet test example.stet

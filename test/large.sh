@@ -4,6 +4,9 @@
 # published 5 cm too high. Just those have to be found disturbed.
 set -e
 side=${1:-120}
+scratch=$(mktemp -d)
+trap 'rm -rf "$scratch"' EXIT
+cd "$scratch"
 
 awk -v side="$side" '
   function height(mark) { return 200 + 90 * sin(mark / 7) }

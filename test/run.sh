@@ -1,7 +1,10 @@
 #!/bin/sh
 # Runs the built program, $PROGRAM, on the sample survey.
 set -e
-sample="$(dirname "$0")/../sample"
+sample="$(cd "$(dirname "$0")/../sample" && pwd)"
+scratch=$(mktemp -d)
+trap 'rm -rf "$scratch"' EXIT
+cd "$scratch"
 
 "$PROGRAM" "$sample/field_book.csv" "$sample/published.csv" > report
 diff "$sample/report.txt" report

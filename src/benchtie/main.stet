@@ -2,10 +2,10 @@
 //
 // Reads the two files, and prints the report on their benchmarks. If the options ask for changes,
 // it reports on the changed network, and lists the verdicts that differ. It writes no file.
+import benchtie
 import cli
 import io
 import system
-import benchtie
 import benchtie/changes
 import benchtie/loading { BadInput }
 import benchtie/network { Network }

@@ -1,5 +1,5 @@
 // What a report has to say, as the claims on `assess` state it.
-part of assessment
+part of benchtie
 
 spec fn touches(run: ListedRun, position: Int) -> Bool {
   run.from == position or run.to == position
@@ -143,7 +143,7 @@ spec fn is_borne_out(finding: Finding) -> Bool {
 
 // Withdrawing the published height of a held mark changes no other verdict in its part. The shape
 // and the tolerances come from the runs, so they stay as they were.
-pub proof fn a_held_height_can_be_withdrawn(
+internal proof fn a_held_height_can_be_withdrawn(
   before: [Finding],
   after: [Finding],
   shape: [AdjustedMark],

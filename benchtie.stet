@@ -1,10 +1,15 @@
 // Adjusts a network, and reports on each of its benchmarks.
-part assessment_proofs, assessment_rules
+
+pub module
+
+part benchtie_proofs, benchtie_rules
 
 import ./adjustment { AdjustedMark }
-import ./agreement { Tie, Verdict }
+import ./agreement { Tie }
 import ./network { ListedMark, ListedRun, Listing, Network }
 import ./tolerance { Factor, Height, Metres, Millimetres, Order, Tolerance }
+
+pub type Verdict = agreement.Verdict
 
 // There's a finding for each benchmark, sorted by name.
 pub data Report { findings: List<Finding> }

@@ -1,4 +1,7 @@
 // The benchmarks, and the leveling runs between them.
+
+pub module
+
 import idmap { Groups, Id, IdMap, NamedIdMap }
 import ./tolerance { Height, Length, Order }
 
@@ -77,7 +80,7 @@ pub fn Network.new() -> Network {
   Network {}
 }
 
-pub fn Network.add_benchmark(edit self, name: Str, published: Height?) {
+pub fn Network.add_benchmark(edit self, name: Str, published: Height?) fails Refusal {
   claim fails == ((old @marks).find(name) is not none)
   claim if fails { identical(self, old self) }
   claim if succeeds { @benchmark(name) == Benchmark { published } }
@@ -88,7 +91,7 @@ pub fn Network.add_benchmark(edit self, name: Str, published: Height?) {
 }
 
 // Both marks have to be there already, so that a misspelled name can't quietly start a new one.
-pub fn Network.add_run(edit self, from: Str, to: Str, observation: Observation) {
+pub fn Network.add_run(edit self, from: Str, to: Str, observation: Observation) fails Refusal {
   claim fails == (from == to or (old @marks).find(from) is none or (old @marks).find(to) is none)
   claim if fails { identical(self, old self) }
   claim identical(@marks, old @marks)
@@ -116,7 +119,7 @@ fn Network.find(self, name: Str) -> Id<Benchmark> {
 }
 
 // Removes a benchmark, and the runs that touch it.
-pub fn Network.retire(edit self, name: Str) {
+pub fn Network.retire(edit self, name: Str) fails Refusal {
   claim fails == ((old @marks).find(name) is none)
   claim if fails { identical(self, old self) }
   claim @marks.find(name) is none

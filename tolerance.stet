@@ -1,5 +1,7 @@
 // Survey orders, the units that leveling is measured in, and the tolerance of a run.
 
+pub module
+
 // The last digit of each of these two is a micrometre.
 pub type Metres = Decimal(6)
 pub type Millimetres = Decimal(3)

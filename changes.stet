@@ -1,6 +1,8 @@
 // Which verdicts differ between two reports.
-import ./agreement { Verdict }
-import ./assessment { Finding, Report }
+
+pub module
+
+import ./benchtie { Finding, Report, Verdict }
 
 pub data Status { verdict: Verdict, is_held: Bool }
 

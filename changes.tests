@@ -1,4 +1,4 @@
-import ./assessment { assess }
+import ./benchtie { assess }
 import ./surveys { level_line, leveled }
 import ./tolerance { standard_rule }
 

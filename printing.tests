@@ -1,4 +1,4 @@
-import ./assessment { assess }
+import ./benchtie { assess }
 import ./surveys { level_line }
 import ./tolerance { standard_rule }
 

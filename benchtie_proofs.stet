@@ -1,5 +1,5 @@
 // Lemmas about reports.
-part of assessment
+part of benchtie
 
 // No two marks share a name, so sorting the findings by name puts each at its mark's position.
 proof fn names_line_up(findings: [Finding], marks: [ListedMark]) {

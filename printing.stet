@@ -1,7 +1,9 @@
 // Reports as plain text, for a surveyor to read.
+
+pub module
+
 import unicode
-import ./agreement { Verdict }
-import ./assessment { Finding, Report }
+import ./benchtie { Finding, Report, Verdict }
 import ./changes { Change, Status }
 import ./tolerance { Metres, Millimetres }
 

@@ -1,4 +1,7 @@
 // Reads the published list and the field book, which are both CSV with a header row.
+
+pub module
+
 import csv
 import ./network { Network, Observation }
 import ./tolerance { Height, Kilometres, Length, Metres, Order }
@@ -7,7 +10,7 @@ pub data BadInput { line: Size, problem: Text }
 
 // Adds the benchmarks in the columns `name` and `height_m`. A blank height means that none is
 // published. If it fails, it adds none.
-pub fn add_benchmarks(edit survey: Network, published_list: Str) {
+pub fn add_benchmarks(edit survey: Network, published_list: Str) fails BadInput {
   claim if fails { identical(survey, old survey) }
 
   var extended = survey
@@ -29,7 +32,7 @@ pub fn add_benchmarks(edit survey: Network, published_list: Str) {
 
 // Adds the runs in the columns `from`, `to`, `rise_m`, `length_km` and `order`. If it fails, it
 // adds none.
-pub fn add_runs(edit survey: Network, field_book: Str) {
+pub fn add_runs(edit survey: Network, field_book: Str) fails BadInput {
   claim if fails { identical(survey, old survey) }
 
   var extended = survey
