@@ -30,6 +30,11 @@ test "columns are found by name, as a spreadsheet may write them" {
     == [ListedRun { from: 0, to: 1, observation: leveled(-0.000001, 0.25, :second) }]
 }
 
+test "a column that isn't read may share its name with another" {
+  expect listed_problem("name,note,height_m,note\nA,brass,1,reset\n") == "accepted"
+  expect listed_problem("Date,name,height_m,date\n1934,A,1,1988\n") == "accepted"
+}
+
 test "a bad published list is refused, with its line" {
   expect listed_problem("") == "1: there's no column named name"
   expect listed_problem("name,height\n") == "1: there's no column named height_m"
