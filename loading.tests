@@ -1,4 +1,4 @@
-import ./network { ListedMark, ListedRun }
+import ./network { ListedMark, ListedRun, Listing }
 import ./surveys { level_line, leveled }
 
 const run_header = "from,to,rise_m,length_km,order\n"
@@ -102,4 +102,49 @@ test "every row is read exactly as it was written" (heights: [Height?; 5], runs:
   add_benchmarks(edit survey, published_list)
   add_runs(edit survey, field_book)
   expect survey.listing() == expected.listing()
+}
+
+// A column that isn't read. There are few headings, so that they're often repeated.
+const other_headings: List<Text> = ["", "note", " Note ", "height", "names", "to, from"]
+
+type OtherHeading = Int where 0 <= it < 6
+data OtherColumn { position: u8, heading: OtherHeading, cell: Text }
+
+fn file_with(others: [OtherColumn], take rows: List<List<Text>>) -> Text {
+  for OtherColumn { position, heading, cell } in others {
+    for at, edit row in rows {
+      row.insert(
+        Int(position) % (row.size + 1),
+        if at == 0 { other_headings[heading] } else { cell },
+      )
+    }
+  }
+
+  rows.map(row => row.map(cell => quoted(cell)).join(",")).join("\n")
+}
+
+fn loaded_with(others: [OtherColumn]) -> Listing {
+  var survey = Network()
+  add_benchmarks(edit survey, file_with(others, [["name", "height_m"], ["A", "1.5"], ["B", ""]]))
+  add_runs(edit survey, file_with(others, [
+    ["from", "to", "rise_m", "length_km", "order"],
+    ["A", "B", "0.25", "2", "third"],
+  ]))
+
+  survey.listing()
+}
+
+test "other columns change nothing, wherever they are and whatever they hold" (
+  others: List<OtherColumn>,
+) {
+  expect loaded_with(others) == loaded_with([])
+}
+
+test "a column that's read is refused if it's there twice" {
+  column = each("from", "to", "rise_m", "length_km", "order")
+  var survey = level_line([1, 2])
+  expect add_runs(edit survey, " {column.upper_ascii()},{run_header}") fails BadInput {
+    line: 1,
+    problem: "two columns have the same name",
+  }
 }
