@@ -57,15 +57,16 @@ data Row { line: Size, cells: List<Text> }
 fn rows_of(text: Str, columns: [Str]) -> List<Row> {
   var rows = List<Row>()
   {
-    var reader = csv.named_reader(text, ',')
-    reader.rename_columns(name => name.trim().lower_ascii())
-    var positions = List<Size>()
-    for column in columns {
-      positions.push(reader.names.find_where(name => name == column)
-        else fail BadInput { line: reader.line, problem: "there's no column named {column}" })
-    }
-
+    // A named reader would refuse a repeated name even in the columns that are ignored.
+    var reader = csv.reader(text, ',')
+    header = if reader.next() { reader.row.map(name => name.trim().lower_ascii()) } else { [] }
+    positions = columns.map(column => position_of(reader.line, header, column))
     while reader.next() {
+      // A stray or a missing comma would move the later cells into the wrong columns.
+      if reader.row.size != header.size {
+        fail csv.ParseError { line: reader.line, kind: :wrong_cell_count }
+      }
+
       rows.push(Row { line: reader.line, cells: positions.map(at => Text(reader.row[at].trim())) })
     }
   } catch csv.ParseError(e) {
@@ -73,6 +74,15 @@ fn rows_of(text: Str, columns: [Str]) -> List<Row> {
   }
 
   rows
+}
+
+fn position_of(line: Size, header: [Text], column: Str) -> Size {
+  if header.count(name => name == column) > 1 {
+    fail BadInput { line, problem: "two columns have the same name" }
+  }
+
+  header.find_where(name => name == column)
+    else fail BadInput { line, problem: "there's no column named {column}" }
 }
 
 fn read_height(line: Size, column: Str, cell: Str) -> Height {

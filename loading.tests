@@ -43,6 +43,8 @@ test "a bad published list is refused, with its line" {
     == `4: there's already a benchmark named "A"`
   expect listed_problem("name,height_m\nA,1,5\n")
     == "2: a row has a different number of cells than the header"
+  expect listed_problem("name,height_m,note\nA,1\n")
+    == "2: a row has a different number of cells than the header"
   expect listed_problem("name,height_m,Height_m\nA,1,5\n") == "1: two columns have the same name"
   expect listed_problem("name,height_m,,\nA,1,,\n") == "accepted"
 
