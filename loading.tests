@@ -38,6 +38,7 @@ test "a column that isn't read may share its name with another" {
 test "a bad published list is refused, with its line" {
   expect listed_problem("") == "1: there's no column named name"
   expect listed_problem("name,height\n") == "1: there's no column named height_m"
+  expect listed_problem("\n\nname,height\n") == "3: there's no column named height_m"
   expect listed_problem("name,height_m\n ,1\n") == "2: the name is blank"
   expect listed_problem("name,height_m\nA,1\n\nA ,2\n")
     == `4: there's already a benchmark named "A"`
