@@ -3,16 +3,29 @@
 ## Open questions about the spec
 - **Which run gives a benchmark its tolerance?** A tolerance belongs to a run, and several runs may
   touch a benchmark. It gets the tightest of them. So one very short run makes both its ends hard
-  to confirm.
+  to confirm, even if it leads nowhere. In the sample, a 20 m run from DEPOT to a new reference mark
+  turns DEPOT from held fixed to disturbed. It could get the loosest instead, or one that goes by
+  the length of the line to the next published mark.
+- **Should a loop that doesn't close be pointed out?** It isn't, and its error is spread over the
+  loop. In the sample, a 10 cm slip in the run from COURT to SCHOOL makes two sound marks disturbed,
+  with no warning. The report could list the runs that the adjustment moves beyond their tolerance.
+- **Can a part that's cut off confirm its own marks?** It can, since each part has its own shift. So
+  if a retirement cuts off three marks that are all 0.5 m low, they go from disturbed to held fixed,
+  and only their part number shows why. The report could warn of that, or leave all but the largest
+  part unsettled.
 - **What if several sets tie for largest?** None is preferred. A benchmark that's in all of them is
   confirmed, one that's in none is disturbed, and one that's in some is unsettled.
 - **What does "dropping it changes nothing" cover?** The verdicts of the other benchmarks, as the
   spec's longer sentence says. Their residuals may shift, and so may which of them are held. To drop
-  a benchmark is to ignore its published height, and its runs still count.
+  a benchmark is to ignore its published height, and its runs still count. Retiring it takes its
+  runs away too, so that can change other verdicts even if it's held.
 - **How are runs weighted?** By 1 / (length × the square of the order's standard factor). The
   surveyor's own tolerances don't enter, since "the observations alone fix the shape".
 - **Which orders are there?** First, second and third, whose standard factors are 4, 8 and 12 mm
   per √km.
+- **Should untidy files be accepted?** A file is refused for a row of only commas or spaces, and for
+  a stray quote (`3" disk`) or text that isn't UTF-8, even in a column that's ignored. Such rows
+  could be skipped, and such cells let through.
 
 ## Rules that must always hold
 1. The observations alone fix the shape, by least squares. No published height or tolerance bends it.
@@ -27,11 +40,14 @@
 ## Other rules
 - The shape is rounded to whole micrometres, above the first mark of its part by name, before
   anything is compared. It doesn't depend on the order of the rows, or on which way a run was led.
+  But renaming a mark can move a residual by a micrometre, and so decide a verdict that's that close.
 - The shape is shifted to the middle of the range that the agreeing set allows, rounded down. If
   several sets tie for largest, the figures are by the lowest, and the report says so.
 - Heights and rises are within ±20,000 m, lengths are above 0 and up to 40,000 km, and both have at
   most 6 decimals. A factor is from 0 to 1,000 mm, with at most 3. Anything else is refused, and
   never rounded.
+- Headings and orders may be in either case. A column that's read can't be there twice, and every
+  row has to have as many cells as the header.
 - Names are trimmed of spaces in the files, and then compared exactly, so `a` isn't `A`. A name
   can't be listed twice, and a run can't end where it starts. A repeated run counts each time.
 - The command adds runs before it retires marks, and if an order's factor is given twice, the last

@@ -11,11 +11,12 @@ where the most published heights agree with it, and gives each benchmark a verdi
 | unsettled | is in only some of them, or has nothing to be compared with |
 
 A confirmed benchmark is also **held fixed** if dropping its height would change no other verdict.
+Retiring it also removes its runs, which may change some.
 
 A run's tolerance is its order's factor × √km, rounded up to a micrometre, and a benchmark has the
-tightest tolerance of its runs. Parts of the network that no run connects are judged separately.
-The runs are taken as they are, so check loop closures first: a blunder can make a sound mark look
-disturbed.
+tightest tolerance of its runs. Parts of the network that no run connects are judged separately,
+so a mark is confirmed only against the others in its part. The runs are taken as they are, so check
+loop closures first: a blunder can make a sound mark look disturbed, or hide one that has moved.
 
 ## The command
 Build it, and try the sample:
@@ -42,8 +43,8 @@ report is then on the changed network, and ends with the verdicts that changed. 
     tmp/benchtie sample/field_book.csv sample/published.csv --retire MILL --new-tolerance second=6
 
 It exits with 0 whatever the verdicts are, 1 for a mistake in the data, 2 for a bad option or a file
-that can't be read, and 3 if output was lost. A grid of 14,400 marks takes about half a second, and
-one of 100,000 about 20 seconds.
+that can't be read, and 3 if output was lost. A grid of 14,400 marks takes under a second, and
+one of 100,000 up to a minute.
 
 ## The library
 Add it to your project with `stet add DIR county/benchtie`, where DIR is this folder.
@@ -104,3 +105,4 @@ Only tested:
 - That the order and the direction of the runs don't matter.
 - Reading the files, the command's options and exit codes, and printing. Generated options are
   compared with making the same changes in the files.
+- That another project can add the library, and run the example above.
