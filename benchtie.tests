@@ -38,6 +38,16 @@ test "a mark has the tightest tolerance of its runs, by the surveyor's rule" {
   expect report.findings.map(each => each.comparison().tolerance) == [4.243, 4.243, 5, 10]
 }
 
+test "a mark that has only short ties has the loosest of them" {
+  var survey = Network()
+  for at, height in [10, 11, 12] { survey.add_benchmark(name_at(at), Height(height)) }
+  survey.add_run("A", "B", leveled(1, 0.04, :third))
+  survey.add_run("B", "C", leveled(1, 0.09, :first))
+  found = findings(survey)
+  expect found.map(each => each.comparison().tolerance) == [2.4, 2.4, 1.2]
+  expect found.all(each => each.is_held)
+}
+
 test "a mark that can't be compared is unsettled, and says why" {
   var survey = level_line([10, none])
   survey.add_benchmark("X", 5)

@@ -112,6 +112,42 @@ test "a change that makes no sense is refused" with scenarios {
   })
 }
 
+// The sample survey, and variations on it.
+
+const sample_book: Str = embed "../../sample/field_book.csv"
+const sample_list: Str = embed "../../sample/published.csv"
+const sample_report: Str = embed "../../sample/report.txt"
+
+fn run_on(book: Str, list: Str, options: Str = "") -> CommandResult {
+  write_file("book", book)
+  write_file("list", list)
+  run_command("book list {options}")
+}
+
+fn with_reference_mark(length: Str) -> CommandResult {
+  run_on("{sample_book}DEPOT,RM1,0.3120,{length},second\n", "{sample_list}RM1,,\n")
+}
+
+test "a short tie to a reference mark changes nothing for the other marks" with scenarios {
+  row = "RM1           1            -  102.211324            -             -  unsettled: no published height"
+  stdout = sample_report.replace("SCHOOL", "{row}\nSCHOOL").replace("1 unsettled", "2 unsettled")
+  with_tool(() => {
+    for length in ["0.02", "0.199999"] {
+      expect with_reference_mark(length) == CommandResult { stdout }
+    }
+  })
+}
+
+test "a run of just 0.2 km isn't a short tie" with scenarios {
+  with_tool(() => {
+    report = with_reference_mark("0.2").stdout
+    expect report.contains(
+      "\nDEPOT         1   101.909000  101.895814      +13.186         3.578  disturbed\n"
+    )
+    expect report.ends_with("\n4 confirmed, 2 disturbed, 2 unsettled; 4 held fixed\n")
+  })
+}
+
 // Options have to do just what editing the files would.
 
 type Mark = a | b | c | d
