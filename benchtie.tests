@@ -1,5 +1,5 @@
 import ./surveys { level_line, leveled, name_at }
-import ./tolerance { Length, standard_rule }
+import ./tolerance { Kilometres, Length, standard_rule }
 
 fn findings(survey: Network) -> List<Finding> { assess(survey, standard_rule).findings }
 fn verdicts(survey: Network) -> List<Verdict> { findings(survey).map(each => each.verdict) }
@@ -141,4 +141,34 @@ test "the order and the direction of the runs don't matter" (sketch: Sketch) {
   }
 
   expect findings(backward.network()) == findings(sketch.network())
+}
+
+// A short tie may lead to any mark, or to a new one beside the sketch's six.
+type ShortLength = Kilometres where 0 < it < 0.2
+data ShortTie { from: Mark, to: Mark?, length: ShortLength, order: Order }
+
+fn tolerance_in(survey: Network, at: Int) -> Tolerance? {
+  :compared(comparison) = findings(survey)[at].grounds else return none
+  comparison.tolerance
+}
+
+test "a short tie tightens no tolerance, and changes none that a longer run gave" (
+  sketch: Sketch,
+  ties: [ShortTie; 4],
+) {
+  var survey = sketch.network()
+  survey.add_benchmark("RM", none)
+  for ShortTie { from, to, length, order } in ties {
+    if to == from { continue }
+    before = survey
+    survey.add_run(name_at(from), to.map(name_at) else "RM", leveled(0, Length(length), order))
+    for at in 0..6 {
+      had = tolerance_in(before, at) else continue
+      has = tolerance_in(survey, at) else panic("a new run leaves a mark compared")
+      expect has >= had
+      if sketch.runs.any(run => run.from != run.to and (run.from == at or run.to == at)) {
+        expect has == had
+      }
+    }
+  }
 }

@@ -5,6 +5,8 @@ spec fn touches(run: ListedRun, position: Int) -> Bool {
   run.from == position or run.to == position
 }
 
+spec fn is_short_tie(run: ListedRun) -> Bool { run.observation.length < 0.2 }
+
 spec fn tolerance_of(run: ListedRun, rule: readonly fn(Order) -> Factor) -> Tolerance {
   tolerance.of_run(rule(run.observation.order), run.observation.length)
 }
@@ -139,6 +141,26 @@ spec fn is_borne_out(finding: Finding) -> Bool {
   comparison.residual.units == published.units - adjusted.units
     and comparison.is_in_agreeing_set == is_within
     and finding.verdict != if is_within { :disturbed } else { :confirmed }
+}
+
+// Adding short ties, however many and wherever they're listed, tightens no mark's tolerance, and
+// doesn't change that of a mark that has a longer run.
+internal proof fn short_ties_do_no_harm(
+  before: Listing,
+  after: Listing,
+  rule: readonly fn(Order) -> Factor,
+  position: Int,
+) {
+  require 0 <= position < before.marks.size, after.marks.size == before.marks.size
+  require every run in before.runs { after.runs.has(run) }
+  require every run in after.runs { before.runs.has(run) or is_short_tie(run) }
+
+  spec earlier = tolerances_of(before, rule)[position]
+  spec later = tolerances_of(after, rule)[position]
+  claim if earlier is some(had) { later is some(has) and has >= had }
+  claim if (any run in before.runs { touches(run, position) and not is_short_tie(run) }) {
+    later == earlier
+  }
 }
 
 // Withdrawing the published height of a held mark changes no other verdict in its part. The shape
