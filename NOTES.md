@@ -1,11 +1,6 @@
 # Notes
 
 ## Open questions about the spec
-- **Which run gives a benchmark its tolerance?** A tolerance belongs to a run, and several runs may
-  touch a benchmark. It gets the tightest of them. So one very short run makes both its ends hard
-  to confirm, even if it leads nowhere. In the sample, a 20 m run from DEPOT to a new reference mark
-  turns DEPOT from held fixed to disturbed. It could get the loosest instead, or one that goes by
-  the length of the line to the next published mark.
 - **Should a loop that doesn't close be pointed out?** It isn't, and its error is spread over the
   loop. In the sample, a 10 cm slip in the run from COURT to SCHOOL makes two sound marks disturbed,
   with no warning. The report could list the runs that the adjustment moves beyond their tolerance.
@@ -36,8 +31,12 @@
 5. Dropping a benchmark that is held fixed changes no other verdict.
 6. Retiring a benchmark removes the runs that touch it and no others, so no run ever refers to a
    mark that's gone.
+7. A short tie, which is a run of less than 0.2 km, never changes the tolerance of a benchmark that
+   has a longer run, and never tightens any benchmark's.
 
 ## Other rules
+- Published heights play no part in choosing a benchmark's tolerance. A short tie counts in the
+  adjustment, and joins its marks into one part, as any run does.
 - The shape is rounded to whole micrometres, above the first mark of its part by name, before
   anything is compared. It doesn't depend on the order of the rows, or on which way a run was led.
   But renaming a mark can move a residual by a micrometre, and so decide a verdict that's that close.

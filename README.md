@@ -13,10 +13,16 @@ where the most published heights agree with it, and gives each benchmark a verdi
 A confirmed benchmark is also **held fixed** if dropping its height would change no other verdict.
 Retiring it also removes its runs, which may change some.
 
-A run's tolerance is its order's factor × √km, rounded up to a micrometre, and a benchmark has the
-tightest tolerance of its runs. Parts of the network that no run connects are judged separately,
-so a mark is confirmed only against the others in its part. The runs are taken as they are, so check
-loop closures first: a blunder can make a sound mark look disturbed, or hide one that has moved.
+A run's tolerance is its order's factor × √km, rounded up to a micrometre. A run of less than 0.2 km
+is a **short tie**. A benchmark has the tightest tolerance of its runs that aren't short ties, or if
+it has only short ties, the loosest of them. So a published mark that has only short ties gets a
+small tolerance, and may be called disturbed though it's sound.
+
+Parts of the network that no run connects are judged separately, so a mark is confirmed only against
+the others in its part.
+
+The runs are taken as they are, so check loop closures first: a blunder can make a sound mark look
+disturbed, or hide one that has moved.
 
 ## The command
 Build it, and try the sample:
@@ -81,8 +87,10 @@ Proved:
   often as it was added, and it puts each mark in exactly one part.
 - **The report** from `assess` has each benchmark once, in order of name, with its published height.
   Whatever parts and shapes the adjustment finds:
-  - a benchmark that's compared has the tightest tolerance of its runs, and its residual is its
-    published height less its adjusted one;
+  - a benchmark that's compared has the tightest tolerance of its runs that aren't short ties, or
+    the loosest if they all are. Its residual is its published height less its adjusted one;
+  - adding short ties tightens no benchmark's tolerance, and doesn't change that of one that has a
+    run of 0.2 km or more;
   - a height is in the agreeing set exactly when its residual is within its tolerance, and no other
     shift of the shape agrees with more heights;
   - a part's adjusted heights are its shape, shifted as a whole to the middle of the range that the

@@ -7,7 +7,7 @@ part benchtie_proofs, benchtie_rules
 import ./adjustment { AdjustedMark }
 import ./agreement { Tie }
 import ./network { ListedMark, ListedRun, Listing, Network }
-import ./tolerance { Factor, Height, Metres, Millimetres, Order, Tolerance }
+import ./tolerance { Factor, Height, Length, Metres, Millimetres, Order, Tolerance }
 
 pub type Verdict = agreement.Verdict
 
@@ -43,7 +43,7 @@ pub fn assess(survey: Network, rule: readonly fn(Order) -> Factor) -> Report {
     finding.name == listed.marks[at].name and finding.published == listed.marks[at].published
   }
 
-  // Each part is judged by its own shape, and each mark by the tightest tolerance of its runs.
+  // Each part is judged by its own shape, and each mark by the tolerance that its runs give it.
   claim every at, part in adjustment.adjust(listed.marks.size, listed.runs) {
     reports_on_part(result.findings, at + 1, part.marks, listed.marks, tolerances_of(listed, rule))
   }
@@ -52,7 +52,7 @@ pub fn assess(survey: Network, rule: readonly fn(Order) -> Factor) -> Report {
   claim every finding in result.findings { is_borne_out(finding) }
 
   listing = survey.listing()
-  tolerances = tightest_tolerances(listing, rule)
+  tolerances = mark_tolerances(listing, rule)
   prove tolerances == tolerances_of(listed, rule)
   parts = adjustment.adjust(listing.marks.size, listing.runs)
 
@@ -106,24 +106,37 @@ pub fn assess(survey: Network, rule: readonly fn(Order) -> Factor) -> Report {
   Report { findings }
 }
 
-// Returns, for each mark, the least tolerance of the runs that touch it, or none if no run does.
-fn tightest_tolerances(listing: Listing, rule: readonly fn(Order) -> Factor) -> List<Tolerance?> {
-  claim result.size == listing.marks.size
-  claim every position, allowed in result { allowed == tightest_of(listing.runs, position, rule) }
+// A run that's shorter than this is a short tie, such as one to a reference mark.
+const short_tie_limit: Length = 0.2
+
+// Returns, for each mark, the tightest tolerance of its runs that aren't short ties, or else the
+// loosest of its short ties. It's none if no run touches the mark.
+fn mark_tolerances(listing: Listing, rule: readonly fn(Order) -> Factor) -> List<Tolerance?> {
+  claim result == tolerances_of(listing, rule)
 
   factors = Order.all.map(order => rule(order))
   var tightest = List<Tolerance?>.filled(listing.marks.size, none)
+  var loosest_short = List<Tolerance?>.filled(listing.marks.size, none)
   for done, run in listing.runs {
     invariant every position, allowed in tightest {
       allowed == tightest_of(listing.runs[..done], position, rule)
     }
 
+    invariant every position, allowed in loosest_short {
+      allowed == loosest_short_of(listing.runs[..done], position, rule)
+    }
+
     allowed = tolerance.of_run(factors[Int(run.observation.order)], run.observation.length)
-    tightest[run.from] = min(tightest[run.from] else allowed, allowed)
-    tightest[run.to] = min(tightest[run.to] else allowed, allowed)
+    if run.observation.length < short_tie_limit {
+      loosest_short[run.from] = max(loosest_short[run.from] else allowed, allowed)
+      loosest_short[run.to] = max(loosest_short[run.to] else allowed, allowed)
+    } else {
+      tightest[run.from] = min(tightest[run.from] else allowed, allowed)
+      tightest[run.to] = min(tightest[run.to] else allowed, allowed)
+    }
   }
 
-  tightest
+  List.filled_by(listing.marks.size, position => tightest[position] else loosest_short[position])
 }
 
 fn assess_part(

@@ -48,6 +48,21 @@ test "a mark that has only short ties has the loosest of them" {
   expect found.all(each => each.is_held)
 }
 
+test "a mark's short ties are passed over, even if they're looser than its other runs" {
+  var survey = level_line([10, 10, 10])
+  survey.add_run("A", "B", leveled(0, 0.199999, :third))
+  survey.add_run("B", "C", leveled(0, 0.01, :first))
+  expect findings(survey).map(each => each.comparison().tolerance) == [4, 4, 4]
+}
+
+test "a short tie joins its marks, and is weighted as any run is" {
+  var survey = level_line([10, none])
+  survey.add_benchmark("C", none)
+  survey.add_run("A", "B", leveled(0.011, 0.1))
+  survey.add_run("B", "C", leveled(1, 0.02))
+  expect findings(survey).map(each => each.adjusted) == [10, 10.01, 11.01]
+}
+
 test "a mark that can't be compared is unsettled, and says why" {
   var survey = level_line([10, none])
   survey.add_benchmark("X", 5)

@@ -11,22 +11,25 @@ spec fn tolerance_of(run: ListedRun, rule: readonly fn(Order) -> Factor) -> Tole
   tolerance.of_run(rule(run.observation.order), run.observation.length)
 }
 
-// The least tolerance of the runs that touch a mark, or none if no run does.
+// The least tolerance of the runs that touch a mark and aren't short ties, if there are any.
 spec fn tightest_of(
   runs: [ListedRun],
   position: Int,
   rule: readonly fn(Order) -> Factor,
 ) -> Tolerance? {
   claim every run in runs {
-    if touches(run, position) { result is some(least) and least <= tolerance_of(run, rule) }
+    if touches(run, position) and not is_short_tie(run) {
+      result is some(least) and least <= tolerance_of(run, rule)
+    }
   }
 
-  claim result is none
-    or any run in runs { touches(run, position) and result == tolerance_of(run, rule) }
+  claim result is none or any run in runs {
+    touches(run, position) and not is_short_tie(run) and result == tolerance_of(run, rule)
+  }
 
   last = runs.last() else return none
   earlier = tightest_of(runs[..runs.size - 1], position, rule)
-  if not touches(last, position) { return earlier }
+  if not touches(last, position) or is_short_tie(last) { return earlier }
   if earlier is some(least) and least <= tolerance_of(last, rule) {
     least
   } else {
@@ -34,8 +37,37 @@ spec fn tightest_of(
   }
 }
 
+// The greatest tolerance of the short ties that touch a mark, if there are any.
+spec fn loosest_short_of(
+  runs: [ListedRun],
+  position: Int,
+  rule: readonly fn(Order) -> Factor,
+) -> Tolerance? {
+  claim every run in runs {
+    if touches(run, position) and is_short_tie(run) {
+      result is some(greatest) and greatest >= tolerance_of(run, rule)
+    }
+  }
+
+  claim result is none or any run in runs {
+    touches(run, position) and is_short_tie(run) and result == tolerance_of(run, rule)
+  }
+
+  last = runs.last() else return none
+  earlier = loosest_short_of(runs[..runs.size - 1], position, rule)
+  if not touches(last, position) or not is_short_tie(last) { return earlier }
+  if earlier is some(greatest) and greatest >= tolerance_of(last, rule) {
+    greatest
+  } else {
+    tolerance_of(last, rule)
+  }
+}
+
+// Each mark's tolerance. Its short ties count only if it has no other run.
 spec fn tolerances_of(listing: Listing, rule: readonly fn(Order) -> Factor) -> [Tolerance?] {
-  range_list(0, listing.marks.size).map(position => tightest_of(listing.runs, position, rule))
+  range_list(0, listing.marks.size).map(position => {
+    tightest_of(listing.runs, position, rule) else loosest_short_of(listing.runs, position, rule)
+  })
 }
 
 // A mark is tied to the shape if it has both a published height and a tolerance.
