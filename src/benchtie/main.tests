@@ -148,6 +148,49 @@ test "a run of just 0.2 km isn't a short tie" with scenarios {
   })
 }
 
+fn part_line(part: Int) -> Text {
+  "Part {part} is joined to no other part, so its marks are confirmed only against each other.\n"
+}
+
+test "a second part brings on the line about parts only if it has a run" with scenarios {
+  with_tool(() => {
+    lone_mark = run_on(sample_book, "{sample_list}OLD,50,\n").stdout
+    expect lone_mark.ends_with("\n5 confirmed, 1 disturbed, 2 unsettled; 5 held fixed\n")
+
+    new_pair = run_on("{sample_book}P,Q,1,1,third\n", "{sample_list}P,,\nQ,,\n").stdout
+    expect new_pair.ends_with(
+      "\n5 confirmed, 1 disturbed, 3 unsettled; 5 held fixed\n{part_line(1)}"
+    )
+  })
+}
+
+test "a retirement that cuts off some marks is pointed out, before the changes" with scenarios {
+  list = "name,height_m\nA,100\nB,101\nC,102\nD,103\nLINK,\nX,104.5\nY,105.5\nZ,106.5\n"
+  ends = ["A,B", "B,C", "C,D", "D,LINK", "LINK,X", "X,Y", "Y,Z"]
+  book = run_header + ends.map(pair => "{pair},1,1,second\n").join("")
+  with_tool(() => {
+    joined = run_on(book, list).stdout
+    expect joined.lines().filter(line => line.ends_with("  disturbed")).map(line => line[..1])
+      == ["X", "Y", "Z"]
+    expect joined.ends_with("\n4 confirmed, 3 disturbed, 1 unsettled; 0 held fixed\n")
+
+    expect run_on(book, list, "--retire LINK").stdout.cut_text("\n\n").1 == """
+      7 confirmed, 0 disturbed, 0 unsettled; 7 held fixed
+      {part_line(1)}{part_line(2)}
+      Changed  Before     After
+      A        confirmed  confirmed, held fixed
+      B        confirmed  confirmed, held fixed
+      C        confirmed  confirmed, held fixed
+      D        confirmed  confirmed, held fixed
+      LINK     unsettled  retired
+      X        disturbed  confirmed, held fixed
+      Y        disturbed  confirmed, held fixed
+      Z        disturbed  confirmed, held fixed
+
+      """
+  })
+}
+
 // Options have to do just what editing the files would.
 
 type Mark = a | b | c | d
