@@ -1,5 +1,6 @@
 import ./benchtie { assess }
-import ./surveys { level_line }
+import ./network { Network }
+import ./surveys { level_line, leveled, name_at }
 import ./tolerance { standard_rule }
 
 test "each unsettled mark says why, and a tie for largest is pointed out" {
@@ -67,4 +68,53 @@ test "a confirmed mark that isn't held is neither called so nor counted" {
     2 confirmed, 0 disturbed, 0 unsettled; 0 held fixed
 
     """
+}
+
+// Generated networks have few runs for their marks, so that they're often in several parts.
+
+type Mark = Int where 0 <= it < 8
+type Step = Int where 0 <= it <= 2
+data Leveling { from: Mark, to: Mark, is_short: Bool }
+
+// Returns, for each mark, the first mark that its runs lead to.
+fn first_marks(runs: [Leveling]) -> List<Int> {
+  var firsts = List.filled_by(8, at => at)
+  for run in runs {
+    (a, b) = (firsts[run.from], firsts[run.to])
+    firsts = firsts.map(first => if first == max(a, b) { min(a, b) } else { first })
+  }
+
+  firsts
+}
+
+test "where several parts have runs, no mark is confirmed without the line for its part" (
+  steps: [Step?; 8],
+  drawn: [Leveling; 6],
+) {
+  runs = drawn.filter(run => run.from != run.to)
+  var survey = Network()
+  for at, step in steps {
+    survey.add_benchmark(name_at(at), step.map(count => Metres.units(count * 5000)))
+  }
+
+  for Leveling { from, to, is_short } in runs {
+    survey.add_run(name_at(from), name_at(to), leveled(0, if is_short { 0.1 } else { 1 }))
+  }
+
+  report = assess(survey, standard_rule)
+  firsts = first_marks(runs)
+  is_divided = runs.any(run => firsts[run.from] != firsts[runs[0].from])
+  var expected = List<Text>()
+  for part in 1..=8 {
+    if is_divided
+        and report.findings.any(each => each.part == part and each.verdict == :confirmed) {
+      expected.push(
+        "Part {part} is joined to no other part, so its marks are confirmed only against each other.\n"
+      )
+    }
+  }
+
+  // They end the report, and there are no others.
+  text = report_text(report)
+  expect text.ends_with(expected.join("")) and text.count("is joined to") == expected.size
 }
