@@ -4,10 +4,6 @@
 - **Should a loop that doesn't close be pointed out?** It isn't, and its error is spread over the
   loop. In the sample, a 10 cm slip in the run from COURT to SCHOOL makes two sound marks disturbed,
   with no warning. The report could list the runs that the adjustment moves beyond their tolerance.
-- **Can a part that's cut off confirm its own marks?** It can, since each part has its own shift. So
-  if a retirement cuts off three marks that are all 0.5 m low, they go from disturbed to held fixed,
-  and only their part number shows why. The report could warn of that, or leave all but the largest
-  part unsettled.
 - **What if several sets tie for largest?** None is preferred. A benchmark that's in all of them is
   confirmed, one that's in none is disturbed, and one that's in some is unsettled.
 - **What does "dropping it changes nothing" cover?** The verdicts of the other benchmarks, as the
@@ -33,6 +29,8 @@
    mark that's gone.
 7. A short tie, which is a run of less than 0.2 km, never changes the tolerance of a benchmark that
    has a longer run, and never tightens any benchmark's.
+8. Where two or more parts have runs, no mark is confirmed without the line that says that its part
+   is joined to no other.
 
 ## Other rules
 - Published heights play no part in choosing a benchmark's tolerance. A short tie counts in the
@@ -42,6 +40,8 @@
   But renaming a mark can move a residual by a micrometre, and so decide a verdict that's that close.
 - The shape is shifted to the middle of the range that the agreeing set allows, rounded down. If
   several sets tie for largest, the figures are by the lowest, and the report says so.
+- The lines about parts end the report, in order of part. They follow any about tied sets, and come
+  before any list of changes. A mark that no run touches doesn't count as a part with runs.
 - Heights and rises are within ±20,000 m, lengths are above 0 and up to 40,000 km, and both have at
   most 6 decimals. A factor is from 0 to 1,000 mm, with at most 3. Anything else is refused, and
   never rounded.

@@ -19,7 +19,10 @@ it has only short ties, the loosest of them. So a published mark that has only s
 small tolerance, and may be called disturbed though it's sound.
 
 Parts of the network that no run connects are judged separately, so a mark is confirmed only against
-the others in its part.
+the others in its part. When two or more parts have runs, the report ends with a line for each part
+that has a confirmed mark:
+
+    Part 2 is joined to no other part, so its marks are confirmed only against each other.
 
 The runs are taken as they are, so check loop closures first: a blunder can make a sound mark look
 disturbed, or hide one that has moved.
@@ -99,6 +102,8 @@ Proved:
     uncompared only for the reason that's given: no height, no run, or no other height in its part;
   - a benchmark is held fixed exactly when it's confirmed and dropping it changes no other verdict.
     If its part is judged again without its published height, the other verdicts are the same.
+- **The parts that are pointed out** are just those that have a confirmed mark, in order, if two or
+  more parts have at least two marks. Otherwise there are none.
 - **The list of changes** has just the benchmarks whose verdict or held flag differs between two
   reports, or that only one has. Each is there once, in order of name, with both statuses.
 
@@ -110,6 +115,8 @@ Only tested:
 - That the parts are the connected ones, and that each shape is the least-squares one, which is
   worked out in floating point. Both are compared with exact solutions, on generated networks of up
   to 16 marks in several parts, and on ones of 200 marks that are built around a known answer.
+- That the parts with at least two marks are the ones with runs, and that each part that's pointed
+  out gets its line in the printed report.
 - That the order and the direction of the runs don't matter.
 - Reading the files, the command's options and exit codes, and printing. Generated options are
   compared with making the same changes in the files.

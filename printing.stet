@@ -35,7 +35,53 @@ pub fn report_text(report: Report) -> Text {
     )
   }
 
+  // All of a part's marks may be out by the same amount, and nothing in the report would show it.
+  for part in cut_off_parts(findings) {
+    text.add(
+      "Part {part} is joined to no other part, so its marks are confirmed only against each other.\n"
+    )
+  }
+
   text
+}
+
+// A part is connected, and a run joins two different marks, so it has runs if it has two marks.
+spec fn has_runs(findings: [Finding], part: Size) -> Bool {
+  findings.count(each => each.part == part) >= 2
+}
+
+spec fn is_divided(findings: [Finding]) -> Bool {
+  any a in findings {
+    any b in findings {
+      a.part != b.part and has_runs(findings, a.part) and has_runs(findings, b.part)
+    }
+  }
+}
+
+// If two or more parts have runs, returns those that have a confirmed mark, in order.
+fn cut_off_parts(findings: [Finding]) -> List<Size> {
+  claim every part: Size {
+    result.has(part)
+      == (is_divided(findings)
+        and findings.any(each => each.part == part and each.verdict == :confirmed))
+  }
+
+  claim every later in 0..result.size {
+    every earlier in 0..later { result[earlier] < result[later] }
+  }
+
+  var mark_counts = Map<Size, Int>()
+  for done, finding in findings {
+    invariant every part: Size {
+      (mark_counts.get(part) else 0) == findings[..done].count(each => each.part == part)
+    }
+
+    mark_counts.increment(finding.part)
+  }
+
+  with_runs = findings.filter(each => mark_counts[each.part] >= 2)
+  if with_runs.all(each => each.part == with_runs[0].part) { return [] }
+  Set.of(findings.filter(each => each.verdict == :confirmed).map(each => each.part)).keys().sorted()
 }
 
 fn is_contested(finding: Finding) -> Bool {

@@ -32,6 +32,10 @@ fn warning(part: Int) -> Text {
   "In part {part}, several sets tie for largest. Its figures are by the lowest of them."
 }
 
+fn cut_off_line(part: Int) -> Text {
+  "Part {part} is joined to no other part, so its marks are confirmed only against each other."
+}
+
 test "each part whose sets tie is pointed out once, and no other" {
   is_tied = [each(false, true), each(false, true), each(false, true)]
 
@@ -42,6 +46,7 @@ test "each part whose sets tie is pointed out once, and no other" {
   lines = report_text(assess(survey, standard_rule)).lines()
   expect lines[9..].map(line => Text(line))
     == [1, 2, 3].filter(part => is_tied[part - 1]).map(warning)
+      + [1, 2, 3].filter(part => not is_tied[part - 1]).map(cut_off_line)
 }
 
 test "a change shows both statuses, and which report lacks the benchmark" {
@@ -108,9 +113,7 @@ test "where several parts have runs, no mark is confirmed without the line for i
   for part in 1..=8 {
     if is_divided
         and report.findings.any(each => each.part == part and each.verdict == :confirmed) {
-      expected.push(
-        "Part {part} is joined to no other part, so its marks are confirmed only against each other.\n"
-      )
+      expected.push("{cut_off_line(part)}\n")
     }
   }
 
