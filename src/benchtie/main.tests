@@ -191,6 +191,30 @@ test "a retirement that cuts off some marks is pointed out, before the changes" 
   })
 }
 
+test "empty rows are skipped in both files" with scenarios {
+  book = sample_book
+    .replace("\nCOURT,DEPOT", "\n, ,\nCOURT,DEPOT")
+    .replace("\nTBM1,MILL", "\n\"\",\"\",\"\",\"\",\"\"\nTBM1,MILL")
+  expect book.lines().size == sample_book.lines().size + 2
+  with_tool(() => {
+    expect run_on(book, ",,\n{sample_list}  \n") == CommandResult { stdout: sample_report }
+  })
+}
+
+test "empty rows are skipped in added runs" with scenarios {
+  with_tool(() => {
+    write_file("more", ",\n{run_header},,,,\nD,C,-1.012,1,first\n,,,,,,,\n")
+    expect ending_with("--add-runs more") == cleared
+  })
+}
+
+test "a row with anything in it is checked, and has its true line number" with scenarios {
+  with_tool(() => {
+    expect run_on(sample_book, "{sample_list},,\n,,1958\n")
+      == refusal(1, "list:10: the name is blank")
+  })
+}
+
 // Options have to do just what editing the files would.
 
 type Mark = a | b | c | d
