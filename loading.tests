@@ -151,3 +151,56 @@ test "a column that's read is refused if it's there twice" {
     problem: "two columns have the same name",
   }
 }
+
+// Every way to write a cell that's empty once it's trimmed.
+const empty_cells: List<Text> = ["", "  ", "\t", `""`, `" "`, "\"\r\n\""]
+
+type EmptyCell = Int where 0 <= it < 6
+data EmptyRow { position: u8, cells: List<EmptyCell>, ending: csv.LineEnding }
+
+fn file_among(empty_rows: [EmptyRow], rows: [Str]) -> Text {
+  var lines = rows.map(row => "{row}\n")
+  for EmptyRow { position, cells, ending } in empty_rows {
+    row = cells.map(cell => empty_cells[cell]).join(",")
+    lines.insert(Int(position) % (lines.size + 1), "{row}{ending.text()}")
+  }
+
+  lines.join("")
+}
+
+fn loaded_among(empty_rows: [EmptyRow]) -> Listing {
+  var survey = Network()
+  add_benchmarks(edit survey, file_among(empty_rows, ["name,height_m,note", "A,1.5,", "B,,"]))
+  add_runs(edit survey, file_among(empty_rows, [
+    run_header.trim(),
+    "A,B,0.25,2,third",
+    "B,A,0,1,first",
+  ]))
+
+  survey.listing()
+}
+
+test "empty rows change nothing, wherever they are and however many cells they have" (
+  empty_rows: List<EmptyRow>,
+) {
+  expect loaded_among(empty_rows) == loaded_among([])
+}
+
+test "among empty rows, one with anything in it is refused at its true line" (
+  empty_rows: List<EmptyRow>,
+) {
+  for (rows, problem) in [
+    (["name,height_m,note", ",,x"], "the name is blank"),
+    (["name,height_m,note", ",,,x"], "a row has a different number of cells than the header"),
+    ([",,x", "name,height_m,note"], "there's no column named name"),
+    (["name,height_m,note", `,,x"`], "{csv.ErrorKind.bare_quote.message()}"),
+  ] {
+    text = file_among(empty_rows, rows)
+    line = text.cut('x').0.count("\n") + 1
+    expect listed_problem(text) == "{line}: {problem}"
+  }
+}
+
+test "a file of only empty rows is refused as an empty file is" (empty_rows: List<EmptyRow>) {
+  expect listed_problem(file_among(empty_rows, [])) == listed_problem("")
+}
