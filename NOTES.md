@@ -14,9 +14,6 @@
   surveyor's own tolerances don't enter, since "the observations alone fix the shape".
 - **Which orders are there?** First, second and third, whose standard factors are 4, 8 and 12 mm
   per √km.
-- **Should untidy files be accepted?** A file is refused for a row of only commas or spaces, and for
-  a stray quote (`3" disk`) or text that isn't UTF-8, even in a column that's ignored. Such rows
-  could be skipped, and such cells let through.
 
 ## Rules that must always hold
 1. The observations alone fix the shape, by least squares. No published height or tolerance bends it.
@@ -31,6 +28,7 @@
    has a longer run, and never tightens any benchmark's.
 8. Where two or more parts have runs, no mark is confirmed without the line that says that its part
    is joined to no other.
+9. Empty rows, wherever they stand, change nothing in a report.
 
 ## Other rules
 - Published heights play no part in choosing a benchmark's tolerance. A short tie counts in the
@@ -45,8 +43,11 @@
 - Heights and rises are within ±20,000 m, lengths are above 0 and up to 40,000 km, and both have at
   most 6 decimals. A factor is from 0 to 1,000 mm, with at most 3. Anything else is refused, and
   never rounded.
-- Headings and orders may be in either case. A column that's read can't be there twice, and every
-  row has to have as many cells as the header.
+- Headings and orders may be in either case. A column that's read can't be there twice.
+- A row is empty if all its cells are once they're trimmed, however many it has. Any other row has
+  to have as many cells as the header, and is checked even if all it has is in an ignored column.
+  Messages count empty rows in their line numbers. A file with no other rows is refused at line 1.
+- A stray quote (`3" disk`), or text that isn't UTF-8, gets a file refused, even in an ignored column.
 - Names are trimmed of spaces in the files, and then compared exactly, so `a` isn't `A`. A name
   can't be listed twice, and a run can't end where it starts. A repeated run counts each time.
 - The command adds runs before it retires marks, and if an order's factor is given twice, the last

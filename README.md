@@ -38,7 +38,7 @@ Build it, and try the sample:
     …
     MILL          1    95.167000   95.126643      +40.357        14.199  disturbed
 
-Both files are CSV with a header row, and other columns are ignored.
+Both files are CSV with a header row. Other columns are ignored, and so are empty rows such as `,,`.
 - **The field book** has `from`, `to`, `rise_m` (the height of `to` less that of `from`),
   `length_km` and `order` (first, second or third).
 - **The published list** has `name` and `height_m`. It has to list every mark that a run touches, so
@@ -118,6 +118,6 @@ Only tested:
 - That the parts with at least two marks are the ones with runs, and that each part that's pointed
   out gets its line in the printed report.
 - That the order and the direction of the runs don't matter.
-- Reading the files, the command's options and exit codes, and printing. Generated options are
-  compared with making the same changes in the files.
+- Reading the files, which includes skipping empty rows, the command's options and exit codes, and
+  printing. Generated options are compared with making the same changes in the files.
 - That another project can add the library, and run the example above.

@@ -59,9 +59,11 @@ fn rows_of(text: Str, columns: [Str]) -> List<Row> {
   {
     // A named reader would refuse a repeated name even in the columns that are ignored.
     var reader = csv.reader(text, ',')
-    header = if reader.next() { reader.row.map(name => name.trim().lower_ascii()) } else { [] }
-    positions = columns.map(column => position_of(reader.line, header, column))
-    while reader.next() {
+    has_header = next_filled_row(edit reader)
+    header = if has_header { reader.row.map(name => name.trim().lower_ascii()) } else { [] }
+    header_line = if has_header { reader.line } else { 1 }
+    positions = columns.map(column => position_of(header_line, header, column))
+    while next_filled_row(edit reader) {
       // A stray or a missing comma would move the later cells into the wrong columns.
       if reader.row.size != header.size {
         fail csv.ParseError { line: reader.line, kind: :wrong_cell_count }
@@ -74,6 +76,16 @@ fn rows_of(text: Str, columns: [Str]) -> List<Row> {
   }
 
   rows
+}
+
+// Moves to the next row that has anything in it, or returns false if there's none. A spreadsheet
+// writes a cleared row as just its commas.
+fn next_filled_row(edit reader: csv.Reader) -> Bool {
+  while reader.next() {
+    if reader.row.any(cell => not cell.trim().is_empty()) { return true }
+  }
+
+  false
 }
 
 fn position_of(line: Size, header: [Text], column: Str) -> Size {
