@@ -1,19 +1,7 @@
 # Notes
 
 ## Open questions about the spec
-- **Should a loop that doesn't close be pointed out?** It isn't, and its error is spread over the
-  loop. In the sample, a 10 cm slip in the run from COURT to SCHOOL makes two sound marks disturbed,
-  with no warning. The report could list the runs that the adjustment moves beyond their tolerance.
-- **What if several sets tie for largest?** None is preferred. A benchmark that's in all of them is
-  confirmed, one that's in none is disturbed, and one that's in some is unsettled.
-- **What does "dropping it changes nothing" cover?** The verdicts of the other benchmarks, as the
-  spec's longer sentence says. Their residuals may shift, and so may which of them are held. To drop
-  a benchmark is to ignore its published height, and its runs still count. Retiring it takes its
-  runs away too, so that can change other verdicts even if it's held.
-- **How are runs weighted?** By 1 / (length × the square of the order's standard factor). The
-  surveyor's own tolerances don't enter, since "the observations alone fix the shape".
-- **Which orders are there?** First, second and third, whose standard factors are 4, 8 and 12 mm
-  per √km.
+None.
 
 ## Rules that must always hold
 1. The observations alone fix the shape, by least squares. No published height or tolerance bends it.
@@ -25,12 +13,18 @@
 6. Retiring a benchmark removes the runs that touch it and no others, so no run ever refers to a
    mark that's gone.
 7. A short tie, which is a run of less than 0.2 km, never changes the tolerance of a benchmark that
-   has a longer run, and never tightens any benchmark's.
+   has a run of 0.2 km or more, and never tightens any benchmark's.
 8. Where two or more parts have runs, no mark is confirmed without the line that says that its part
    is joined to no other.
 9. Empty rows, wherever they stand, change nothing in a report.
 
 ## Other rules
+- To drop a benchmark is to ignore its published height, while its runs still count. The others'
+  residuals may shift, and so may which of them are held. Retiring it is different, and may change
+  other verdicts.
+- Runs are weighted by 1 / (length × the square of the order's standard factor), whatever the
+  surveyor's own tolerances are.
+- A loop that doesn't close isn't pointed out, and its error is spread over the loop.
 - Published heights play no part in choosing a benchmark's tolerance. A short tie counts in the
   adjustment, and joins its marks into one part, as any run does.
 - The shape is rounded to whole micrometres, above the first mark of its part by name, before
@@ -47,7 +41,7 @@
 - A row is empty if all its cells are once they're trimmed, however many it has. Any other row has
   to have as many cells as the header, and is checked even if all it has is in an ignored column.
   Messages count empty rows in their line numbers. A file with no other rows is refused at line 1.
-- A stray quote (`3" disk`), or text that isn't UTF-8, gets a file refused, even in an ignored column.
+- A stray quote (`3" disk`) or text that isn't UTF-8 gets a file refused, even in an ignored column.
 - Names are trimmed of spaces in the files, and then compared exactly, so `a` isn't `A`. A name
   can't be listed twice, and a run can't end where it starts. A repeated run counts each time.
 - The command adds runs before it retires marks, and if an order's factor is given twice, the last

@@ -19,8 +19,8 @@ it has only short ties, the loosest of them. So a published mark that has only s
 small tolerance, and may be called disturbed though it's sound.
 
 Parts of the network that no run connects are judged separately, so a mark is confirmed only against
-the others in its part. When two or more parts have runs, the report ends with a line for each part
-that has a confirmed mark:
+the others in its part. When two or more parts have runs, the report has this line for each part that
+has a confirmed mark:
 
     Part 2 is joined to no other part, so its marks are confirmed only against each other.
 
