@@ -53,7 +53,7 @@ report is then on the changed network, and ends with the verdicts that changed. 
 
 It exits with 0 whatever the verdicts are, 1 for a mistake in the data, 2 for a bad option or a file
 that can't be read, and 3 if output was lost. A grid of 14,400 marks takes under a second, and
-one of 100,000 up to a minute.
+one of 100,000 about a minute.
 
 ## The library
 Add it to your project with `stet add DIR county/benchtie`, where DIR is this folder.
