@@ -17,6 +17,12 @@ None.
 8. Where two or more parts have runs, no mark is confirmed without the line that says that its part
    is joined to no other.
 9. Empty rows, wherever they stand, change nothing in a report.
+10. Runs that lie on just the same loops have the same misclosure and allowance, but for sign, so
+    none is blamed ahead of the others.
+11. No part has a run that doesn't close without the warning and a suspect. The check itself changes
+    no height, verdict or held mark.
+12. Leaving out a run gives the report that a field book without it gives, but for the list of
+    changes.
 
 ## Other rules
 - To drop a benchmark is to ignore its published height, while its runs still count. The others'
@@ -24,7 +30,12 @@ None.
   other verdicts.
 - Runs are weighted by 1 / (length × the square of the order's standard factor), whatever the
   surveyor's own tolerances are.
-- A loop that doesn't close isn't pointed out, and its error is spread over the loop.
+- A run that doesn't close still counts in the adjustment until it's left out, so its error is spread
+  over its loops.
+- A run's ratio is that of its rounded figures, and ratios are compared exactly. A figure that's half
+  way between two micrometres is rounded away from zero.
+- The table of runs is sorted by from, to, rise, length and order, whatever parts the runs are in.
+  With `--all-runs` and no runs, it's just its header.
 - Published heights play no part in choosing a benchmark's tolerance. A short tie counts in the
   adjustment, and joins its marks into one part, as any run does.
 - The shape is rounded to whole micrometres, above the first mark of its part by name, before
@@ -32,8 +43,9 @@ None.
   But renaming a mark can move a residual by a micrometre, and so decide a verdict that's that close.
 - The shape is shifted to the middle of the range that the agreeing set allows, rounded down. If
   several sets tie for largest, the figures are by the lowest, and the report says so.
-- The lines about parts end the report, in order of part. They follow any about tied sets, and come
-  before any list of changes. A mark that no run touches doesn't count as a part with runs.
+- The lines about parts are in order of part. They follow any about tied sets, and come before any
+  section on runs, which comes before any list of changes. A mark that no run touches doesn't count
+  as a part with runs.
 - Heights and rises are within ±20,000 m, lengths are above 0 and up to 40,000 km, and both have at
   most 6 decimals. A factor is from 0 to 1,000 mm, with at most 3. Anything else is refused, and
   never rounded.
@@ -44,5 +56,7 @@ None.
 - A stray quote (`3" disk`) or text that isn't UTF-8 gets a file refused, even in an ignored column.
 - Names are trimmed of spaces in the files, and then compared exactly, so `a` isn't `A`. A name
   can't be listed twice, and a run can't end where it starts. A repeated run counts each time.
-- The command adds runs before it retires marks, and if an order's factor is given twice, the last
-  one counts. Gaining or losing "held fixed" is listed as a change.
+- The command adds runs, then leaves runs out, and then retires marks. So an added run can be left
+  out, and so can one whose mark is retired. A file that's given twice to leave out counts twice.
+- If an order's factor is given twice, the last one counts. Gaining or losing "held fixed" is listed
+  as a change, but gaining or losing "hangs on an unchecked run" isn't.
