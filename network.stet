@@ -11,6 +11,8 @@ pub data Benchmark { published: Height? }
 // What one run measured. `rise` is the height of its end, less the height of its start.
 pub data Observation { rise: Height, length: Length, order: Order }
 
+fn Observation.reversed(self) -> Observation { Observation { ..self, rise: -@rise } }
+
 pub type Network {
   marks: NamedIdMap<Text, Benchmark> = NamedIdMap.new(),
   runs: IdMap<Observation> = IdMap.new(),
@@ -25,14 +27,20 @@ pub type Network {
     }
   }
 
-// Why a change was refused. Each case holds the name that's at fault.
-pub type Refusal = duplicate_mark(Text) | unknown_mark(Text) | same_ends(Text)
+// Why a change was refused. Each case holds the names that are at fault.
+pub type Refusal =
+  | duplicate_mark(Text)
+  | unknown_mark(Text)
+  | same_ends(Text)
+  | unknown_run(Text, Text)
 
 pub fn Refusal.message(self) -> Text {
   match self {
     :duplicate_mark(name) => "there's already a benchmark named \"{name}\""
     :unknown_mark(name) => "there's no benchmark named \"{name}\""
     :same_ends(name) => "a run can't start and end at \"{name}\""
+    :unknown_run(from, to) =>
+      "no run from \"{from}\" to \"{to}\" remains with that rise, length and order"
   }
 }
 
@@ -51,6 +59,18 @@ spec fn Network.has_run(
   @runs.get(run) == observation
     and @starts.owner_of(run) == @marks.find(from)
     and @ends.owner_of(run) == @marks.find(to)
+}
+
+// True if `run` is that one, either as it was led, or turned around with its rise negated.
+spec fn Network.has_run_either_way(
+  self,
+  run: Id<Observation>,
+  from: Str,
+  to: Str,
+  observation: Observation,
+) -> Bool {
+  @has_run(run, from, to, observation)
+    or @has_run(run, to, from, Observation { ..observation, rise: -observation.rise })
 }
 
 spec fn Network.touches(self, run: Id<Observation>, mark: Id<Benchmark>) -> Bool {
@@ -118,6 +138,49 @@ fn Network.find(self, name: Str) -> Id<Benchmark> {
   @marks.find(name) else fail Refusal.unknown_mark(name)
 }
 
+// Takes out one run that measured this between these marks, whichever way it was led.
+pub fn Network.leave_out(edit self, from: Str, to: Str, observation: Observation) fails Refusal {
+  claim succeeds
+    == any run: Id<Observation> { (old self).has_run_either_way(run, from, to, observation) }
+
+  claim if fails { identical(self, old self) }
+  claim identical(@marks, old @marks)
+
+  // It loses one such run, and no other run is added, lost or changed.
+  claim if succeeds {
+    any removed: Id<Observation> {
+      (old self).has_run_either_way(removed, from, to, observation)
+        and not @runs.has(removed)
+        and every run: Id<Observation> { run == removed or @has_same_run(old self, run) }
+    }
+  }
+
+  start = @find(from)
+  end = @find(to)
+  if start == end { fail Refusal.same_ends(from) }
+
+  run = @find_run(start, end, observation)
+    else @find_run(end, start, observation.reversed())
+    else fail Refusal.unknown_run(from, to)
+  _ = @starts.remove_member(run)
+  _ = @ends.remove_member(run)
+  _ = @runs.remove(run)
+}
+
+fn Network.find_run(
+  self,
+  start: Id<Benchmark>,
+  end: Id<Benchmark>,
+  observation: Observation,
+) -> Id<Observation>? {
+  // Either list would do, and one of the marks may have thousands of runs.
+  (leaving, arriving) = (@starts.members_of(start), @ends.members_of(end))
+  candidates = if leaving.size <= arriving.size { leaving } else { arriving }
+  candidates.first_where(run => {
+    @runs.at(run) == observation and @starts.owner_of(run) == start and @ends.owner_of(run) == end
+  })
+}
+
 // Removes a benchmark, and the runs that touch it.
 pub fn Network.retire(edit self, name: Str) fails Refusal {
   claim fails == ((old @marks).find(name) is none)
@@ -176,10 +239,7 @@ spec fn Network.is_listed_as(
   marks: [ListedMark],
 ) -> Bool {
   ListedRun { from, to, observation } = listed
-  turned = Observation { ..observation, rise: -observation.rise }
-  to < marks.size
-    and (@has_run(run, marks[from].name, marks[to].name, observation)
-      or @has_run(run, marks[to].name, marks[from].name, turned))
+  to < marks.size and @has_run_either_way(run, marks[from].name, marks[to].name, observation)
 }
 
 pub spec fn is_sorted_by_name(marks: [ListedMark]) -> Bool {
@@ -257,6 +317,5 @@ fn forward_run(start: Size, end: Size, observation: Observation) -> ListedRun {
   require start != end
 
   if start < end { return ListedRun { from: start, to: end, observation } }
-  reversed = Observation { ..observation, rise: -observation.rise }
-  ListedRun { from: end, to: start, observation: reversed }
+  ListedRun { from: end, to: start, observation: observation.reversed() }
 }

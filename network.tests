@@ -28,6 +28,10 @@ test "a refused change leaves the network as it was" {
   expect network.add_run("Y", "A", rising(1)) fails :unknown_mark("Y")
   expect network.add_run("A", "A", rising(0)) fails :same_ends("A")
   expect network.retire("a") fails :unknown_mark("a")
+  expect network.leave_out("A", "X", rising(1)) fails :unknown_mark("X")
+  expect network.leave_out("A", "A", rising(0)) fails :same_ends("A")
+  expect network.leave_out("B", "A", rising(1)) fails :unknown_run("B", "A")
+  expect network.leave_out("A", "C", rising(1)) fails :unknown_run("A", "C")
   expect network.listing() == triangle().listing()
 }
 
@@ -99,4 +103,45 @@ test "a listing doesn't depend on the order or the direction of the runs" (runs:
   }
 
   expect second.listing() == first.listing()
+}
+
+fn Leveling.led(self) -> (Text, Text, Observation) {
+  (from, to, rise) = if @is_turned { (@to, @from, -@rise) } else { (@from, @to, @rise) }
+  (from.name, to.name, Observation { rise: Height(rise), length: Length(@length), order: @order })
+}
+
+fn Leveling.is_same_run(self, other: Leveling) -> Bool {
+  Leveling { ..self, is_turned: other.is_turned } == other
+}
+
+fn network_of(runs: [Leveling]) -> Network {
+  var network = Network()
+  for mark in Name.all { network.add_benchmark(mark.name, none) }
+  for (from, to, observation) in runs.map(run => run.led()) {
+    network.add_run(from, to, observation)
+  }
+
+  network
+}
+
+test "leaving out a run gives the network that never had it" (
+  drawn: [Leveling; 12],
+  others: [Leveling; 12],
+) {
+  var runs = drawn.filter(run => run.from != run.to)
+  var network = network_of(runs)
+
+  // Some are there as they were led, some the other way round, some no longer, and some never were.
+  turned = drawn[3..9].map(run => Leveling { ..run, is_turned: not run.is_turned })
+  for asked in drawn[..6] + turned + others {
+    (from, to, observation) = asked.led()
+    if runs.find_where(run => run.is_same_run(asked)) is some(at) {
+      network.leave_out(from, to, observation)
+      _ = runs.remove(at)
+    } else {
+      expect network.leave_out(from, to, observation) fails _
+    }
+
+    expect network.listing() == network_of(runs).listing()
+  }
 }
