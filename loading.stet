@@ -3,7 +3,7 @@
 pub module
 
 import csv
-import ./network { Network, Observation }
+import ./network { Network, Observation, Refusal }
 import ./tolerance { Height, Kilometres, Length, Metres, Order }
 
 pub data BadInput { line: Size, problem: Text }
@@ -36,6 +36,21 @@ pub fn add_runs(edit survey: Network, field_book: Str) fails BadInput {
   claim if fails { identical(survey, old survey) }
 
   var extended = survey
+  each_run(field_book, (from, to, observation) => extended.add_run(from, to, observation))
+  survey = extended
+}
+
+// Takes out one run for each row of a file that has a field book's form. If it fails, it takes out
+// none.
+pub fn leave_out_runs(edit survey: Network, field_book: Str) fails BadInput {
+  claim if fails { identical(survey, old survey) }
+
+  var reduced = survey
+  each_run(field_book, (from, to, observation) => reduced.leave_out(from, to, observation))
+  survey = reduced
+}
+
+fn each_run(field_book: Str, change: fn(Str, Str, Observation) fails Refusal) fails BadInput {
   for Row { line, cells } in rows_of(field_book, ["from", "to", "rise_m", "length_km", "order"]) {
     observation = Observation {
       rise: read_height(line, "rise_m", cells[2]),
@@ -43,12 +58,10 @@ pub fn add_runs(edit survey: Network, field_book: Str) fails BadInput {
       order: read_order(line, cells[4]),
     }
 
-    extended.add_run(cells[0], cells[1], observation) catch refusal {
+    change(cells[0], cells[1], observation) catch refusal {
       fail BadInput { line, problem: refusal.message() }
     }
   }
-
-  survey = extended
 }
 
 data Row { line: Size, cells: List<Text> }

@@ -204,3 +204,25 @@ test "among empty rows, one with anything in it is refused at its true line" (
 test "a file of only empty rows is refused as an empty file is" (empty_rows: List<EmptyRow>) {
   expect listed_problem(file_among(empty_rows, [])) == listed_problem("")
 }
+
+test "a file of runs to leave out is read as a field book is, and the marks stay" {
+  var survey = level_line([1, 2])
+  leave_out_runs(edit survey, ",,\nOrder,note,to,from,length_km,rise_m\n,\nFirst,wet, A ,B,1.0,0\n")
+  expect survey.listing() == Listing { marks: level_line([1, 2]).listing().marks, runs: [] }
+}
+
+test "a refused file of runs to leave out takes out none" {
+  (row, problem) = each(
+    ("B,A,0,1,first", `no run from "B" to "A" remains with that rise, length and order`),
+    ("B,X,0,1,first", `there's no benchmark named "X"`),
+    ("B,C,0,1,4th", `order is "4th", but must be first, second or third`),
+  )
+
+  var survey = level_line([1, 2, 3])
+  expect leave_out_runs(edit survey, "{run_header}A,B,0,1,first\n,,\n{row}\n") fails BadInput {
+    line: 4,
+    problem,
+  }
+
+  expect survey.listing() == level_line([1, 2, 3]).listing()
+}

@@ -12,13 +12,14 @@ import benchtie/network { Network }
 import benchtie/printing
 import benchtie/tolerance { Factor, Millimetres, Order }
 
-// Reports which published benchmark heights agree with the leveling. With --add-runs, --retire or
-// --new-tolerance, it also lists the verdicts that those change.
+// Reports which published benchmark heights agree with the leveling. With --add-runs, --leave-out,
+// --retire or --new-tolerance, it also lists the verdicts that those change.
 data Options {
   field_book: cli.File,               // CSV with the columns from, to, rise_m, length_km and order
   published_list: cli.File,           // CSV with the columns name and height_m
   tolerances: List<OrderFactor>,      // mm per √km, in place of first=4, second=8 or third=12
   added_runs: List<cli.File>,         // add the runs of another field book
+  left_out: List<cli.File>,           // leave out the runs that a file lists, as a field book does
   retired: List<Text>,                // retire a benchmark, and the runs that touch it
   new_tolerances: List<OrderFactor>,  // change an order's tolerance
 }
@@ -28,11 +29,14 @@ Options is cli.Cli {
   published_list as "PUBLISHED_LIST",
   tolerances as "--tolerance ORDER=MM",
   added_runs as "--add-runs FILE",
+  left_out as "--leave-out FILE",
   retired as "--retire NAME",
   new_tolerances as "--new-tolerance ORDER=MM"
 }
 
-fn Options.has_changes(self) -> Bool { @added_runs.size + @retired.size + @new_tolerances.size > 0 }
+fn Options.has_changes(self) -> Bool {
+  @added_runs.size + @left_out.size + @retired.size + @new_tolerances.size > 0
+}
 
 data OrderFactor { order: Order, factor: Factor }
 
@@ -58,16 +62,21 @@ fn factor_of(order: Order, given: [OrderFactor]) -> Factor {
 // The ways that a run can fail. Each one holds the message for the user.
 type Failure = bad_input(Text) | read_failed(Text) | write_failed(Text)
 
-fn load(file: cli.File, add: fn(Str) fails BadInput) {
+fn load(file: cli.File, apply: fn(Str) fails BadInput) {
   text = io.read_text(file.path()) catch e { fail Failure.read_failed("{e}") }
-  add(text) catch e {
+  apply(text) catch e {
     fail Failure.bad_input("{file.text()}:{e.line}: {e.problem}")
   }
 }
 
-// Runs are added first, so that retiring a mark also takes away any new runs that touch it.
+// Runs are added first, so that a new run can be left out too, or go with a retired mark. Marks are
+// retired last, so that their runs are still there to be left out.
 fn assess_changed(take survey: Network, options: Options) -> benchtie.Report {
   for file in options.added_runs { load(file, text => loading.add_runs(edit survey, text)) }
+  for file in options.left_out {
+    load(file, text => loading.leave_out_runs(edit survey, text))
+  }
+
   for name in Set.of(options.retired) {
     survey.retire(name) catch refusal { fail Failure.bad_input("--retire: {refusal.message()}") }
   }

@@ -164,17 +164,21 @@ test "a second part brings on the line about parts only if it has a run" with sc
   })
 }
 
-test "a retirement that cuts off some marks is pointed out, before the changes" with scenarios {
+// Runs the command on a line of marks, whose last three are all published 0.5 m too low.
+fn run_on_line(options: Str = "") -> CommandResult {
   list = "name,height_m\nA,100\nB,101\nC,102\nD,103\nLINK,\nX,104.5\nY,105.5\nZ,106.5\n"
   ends = ["A,B", "B,C", "C,D", "D,LINK", "LINK,X", "X,Y", "Y,Z"]
-  book = run_header + ends.map(pair => "{pair},1,1,second\n").join("")
+  run_on(run_header + ends.map(pair => "{pair},1,1,second\n").join(""), list, options)
+}
+
+test "a retirement that cuts off some marks is pointed out, before the changes" with scenarios {
   with_tool(() => {
-    joined = run_on(book, list).stdout
+    joined = run_on_line().stdout
     expect joined.lines().filter(line => line.ends_with("  disturbed")).map(line => line[..1])
       == ["X", "Y", "Z"]
     expect joined.ends_with("\n4 confirmed, 3 disturbed, 1 unsettled; 0 held fixed\n")
 
-    expect run_on(book, list, "--retire LINK").stdout.cut_text("\n\n").1 == """
+    expect run_on_line("--retire LINK").stdout.cut_text("\n\n").1 == """
       7 confirmed, 0 disturbed, 0 unsettled; 7 held fixed
       {part_line(1)}{part_line(2)}
       Changed  Before     After
@@ -215,6 +219,73 @@ test "a row with anything in it is checked, and has its true line number" with s
   })
 }
 
+// Leaving runs out.
+
+fn misbooked_sample() -> Text { sample_book.replace("-3.4830", "-3.5830") }
+
+test "leaving out a misbooked run clears its mark, and so does leveling it again" with scenarios {
+  change = "Changed  Before     After\nBRIDGE   disturbed  confirmed, held fixed\n"
+  with_tool(() => {
+    write_file("bad", "{run_header}BRIDGE,DEPOT,3.583,2.4,second\n")
+    without = run_on(misbooked_sample(), sample_list, "--leave-out bad").stdout
+    expect without.lines()[1].words().get(4) == "-1.533"
+    expect without.ends_with(" held fixed\n\n{change}") and without.count("\n\n") == 2
+
+    write_file("again", "{run_header}DEPOT,BRIDGE,-3.4830,2.4,second\n")
+    expect run_command("book list --leave-out bad --add-runs again")
+      == CommandResult { stdout: "{sample_report}\n{change}" }
+  })
+}
+
+fn run_on_repeats(options: Str) -> CommandResult {
+  book = "{run_header}A,B,1,1,first\nA,B,1.03,1,first\nB,A,-1.03,1,first\n"
+  run_on(book, "name,height_m\nA,10\nB,11\n", options)
+}
+
+fn no_run_remains(place: Str, from: Str, to: Str) -> CommandResult {
+  refusal(1, "{place}: no run from \"{from}\" to \"{to}\" remains with that rise, length and order")
+}
+
+test "a row is refused if no such run remains" with scenarios {
+  with_tool(() => {
+    write_file("thrice", run_header + "A,B,1.03,1,first\n".repeat(3))
+    expect run_on_repeats("--leave-out thrice") == no_run_remains("thrice:4", "A", "B")
+    write_file("turned", "{run_header}B,A,1,1,first\n")
+    expect run_on_repeats("--leave-out turned") == no_run_remains("turned:2", "B", "A")
+    write_file("once", "{run_header}A,B,1,1,first\n")
+    expect run_on_repeats("--leave-out once --leave-out once") == no_run_remains("once:2", "A", "B")
+    expect run_on_repeats("--leave-out x") == refusal(2, `"x": no such file or folder`)
+  })
+}
+
+test "runs are left out after they're added, and before marks are retired" with scenarios {
+  with_tool(() => {
+    write_file("more", "{run_header}D,C,-1.012,1,first\n")
+    expect ending_with("--leave-out more --add-runs more") == "No verdict changes.\n"
+    expect run_command("book list --retire D --leave-out more --add-runs more")
+      == run_command("book list --retire D")
+  })
+}
+
+test "leaving out the only run between two groups of marks divides the network" with scenarios {
+  with_tool(() => {
+    write_file("link", "{run_header}LINK,X,1,1,second\n")
+    expect run_on_line("--leave-out link").stdout.cut_text("\n\n").1 == """
+      7 confirmed, 0 disturbed, 1 unsettled; 7 held fixed
+      {part_line(1)}{part_line(2)}
+      Changed  Before     After
+      A        confirmed  confirmed, held fixed
+      B        confirmed  confirmed, held fixed
+      C        confirmed  confirmed, held fixed
+      D        confirmed  confirmed, held fixed
+      X        disturbed  confirmed, held fixed
+      Y        disturbed  confirmed, held fixed
+      Z        disturbed  confirmed, held fixed
+
+      """
+  })
+}
+
 // Options have to do just what editing the files would.
 
 type Mark = a | b | c | d
@@ -226,6 +297,7 @@ type Option =
   | in_force(Order, WholeFactor)
   | new_tolerance(Order, WholeFactor)
   | add_runs([AddedRun; 2])
+  | leave_out(u8, Bool)
   | retire(Mark)
 
 type SomeOptions = List<Option> where it.size <= 8
@@ -264,6 +336,13 @@ test "a changed network is reported as edited files would be" (given: SomeOption
           write_file("more{at}", field_book(added))
           command.add(" --add-runs more{at}")
           runs.extend(added)
+        }
+        :leave_out(choice, is_turned) => {
+          if runs.is_empty() { continue }
+          run = runs.remove(Int(choice) % runs.size)
+          turned = AddedRun { ..run, from: run.to, to: run.from, error: -run.error }
+          write_file("less{at}", field_book([if is_turned { turned } else { run }]))
+          command.add(" --leave-out less{at}")
         }
         :retire(mark) => {
           command.add(" --retire {mark.label()}")
