@@ -1,0 +1,65 @@
+import random
+import ./surveys { leveled }
+
+fn run(a: Size, b: Size) -> ListedRun {
+  ListedRun { from: min(a, b), to: max(a, b), observation: leveled(0) }
+}
+
+test "a spur is on no loop, and a repeated run makes one" {
+  expect legs_of(0, []).is_empty()
+  expect legs_of(4, [run(0, 1), run(1, 2), run(1, 2)]).map(leg => leg is none)
+    == [true, false, false]
+}
+
+test "a long ring is one series" {
+  ring = List.filled_by(5000, at => run(at, (at + 1) % 5000))
+  legs = legs_of(5000, ring).filter_map(leg => leg)
+  expect legs.count(leg => leg == legs[0]) == 4999
+  expect legs[4999] == Leg { ..legs[0], is_forward: not legs[0].is_forward }
+}
+
+// The model leaves runs out, and sees what's still connected.
+
+// Returns, for each mark, the first mark that it's connected to.
+fn firsts_without(left_out: [Int], mark_count: Size, runs: [ListedRun]) -> List<Int> {
+  var firsts = List.filled_by(mark_count, mark => Int(mark))
+  for at, ListedRun { from, to, .. } in runs {
+    if left_out.has(at) { continue }
+    (kept, joined) = (min(firsts[from], firsts[to]), max(firsts[from], firsts[to]))
+    firsts = firsts.map(first => if first == joined { kept } else { first })
+  }
+
+  firsts
+}
+
+type MarkCount = Int where 1 <= it <= 12
+
+// There are few runs for the marks, so that spurs and series are common.
+fn random_runs(edit rng: random.Rng, mark_count: Size) -> List<ListedRun> {
+  List
+    .filled_by(rng.below(2 * mark_count + 1), _ => (rng.below(mark_count), rng.below(mark_count)))
+    .filter(((a, b)) => a != b)
+    .map(((a, b)) => run(a, b))
+}
+
+test "runs are in one series just when every loop through one passes the other" (
+  mark_count: MarkCount,
+  seed: u64,
+) {
+  var rng = random.new(seed)
+  runs = random_runs(edit rng, mark_count)
+  legs = legs_of(mark_count, runs)
+  for at, one in runs {
+    alone = firsts_without([at], mark_count, runs)
+    expect (legs[at] is none) == (alone[one.from] != alone[one.to])
+
+    for earlier, other in runs[..at] {
+      (some(leg), some(other_leg)) = (legs[at], legs[earlier]) else continue
+      firsts = firsts_without([at, earlier], mark_count, runs)
+      expect (leg.series == other_leg.series) == (firsts[one.from] != firsts[one.to])
+      if leg.series == other_leg.series {
+        expect (leg.is_forward == other_leg.is_forward) == (firsts[one.to] == firsts[other.from])
+      }
+    }
+  }
+}
