@@ -6,6 +6,7 @@ part benchtie_proofs, benchtie_rules
 
 import ./adjustment { AdjustedMark }
 import ./agreement { Tie }
+import ./loops
 import ./network { ListedMark, ListedRun, Listing, Network }
 import ./tolerance { Factor, Height, Length, Metres, Millimetres, Order, Tolerance }
 
@@ -25,6 +26,9 @@ pub data Finding {
   verdict: Verdict,
   is_held: Bool,
   grounds: Grounds,
+  // It's disturbed, but one run is all that joins it to its part's confirmed marks. A blunder in
+  // that run would look just the same, and can't be seen.
+  is_hanging: Bool = false,
 }
 
 // What decided a verdict. A benchmark that couldn't be compared is unsettled.
@@ -101,6 +105,11 @@ pub fn assess(survey: Network, rule: readonly fn(Order) -> Factor) -> Report {
   proof names_line_up(findings, listing.marks)
   prove every at, part in parts {
     part.marks.map(mark => findings[mark.position]) == by_part[at]
+  }
+
+  hangs = loops.hanging_marks(listing.runs, findings.map(each => each.verdict == :confirmed))
+  for at, edit finding in findings {
+    finding.is_hanging = finding.verdict == :disturbed and hangs[at]
   }
 
   Report { findings }

@@ -23,6 +23,14 @@ test "a mark that has sunk is disturbed, and the others are held" {
   }
 }
 
+test "only a disturbed mark hangs, and only if its own part has confirmed marks" {
+  var survey = level_line([11, 10, 10, 10, none, none, 1, 1, 2, 2, 3])
+  survey.retire("F")
+  found = findings(survey)
+  expect found.filter(each => each.verdict == :disturbed).map(each => each.name) == ["A", "K"]
+  expect found.filter(each => each.is_hanging).map(each => each.name) == ["A"]
+}
+
 test "one micrometre decides" {
   expect verdicts(level_line([10, 10, 10.008])) == [:confirmed, :confirmed, :confirmed]
   expect verdicts(level_line([10, 10, 10.008001])) == [:confirmed, :confirmed, :disturbed]

@@ -43,6 +43,26 @@ pub fn legs_of(mark_count: Size, runs: [ListedRun]) -> List<Leg?> {
   legs
 }
 
+// Returns, for each mark, whether it's connected to some anchors, and leaving out one run could cut
+// it off from them all.
+pub fn hanging_marks(runs: [ListedRun], is_anchor: [Bool]) -> List<Bool> {
+  claim result.size == is_anchor.size
+
+  // Each walk starts at an anchor, so it's only the marks below a branch that can be cut off.
+  starts = List.filled_by(is_anchor.size, mark => mark).filter(mark => is_anchor[mark])
+  walk = Walk(is_anchor.size, runs, starts)
+  counts = walk.closer_counts()
+  anchors = walk.totals_below(walk.marks.map(mark => Int(is_anchor[mark])))
+
+  var hangs = List.filled(is_anchor.size, false)
+  for at, mark in walk.marks {
+    branch = walk.branches[at] else continue
+    hangs[mark] = hangs[walk.marks[branch.upper]] or (counts[at] == 0 and anchors[at] == 0)
+  }
+
+  hangs
+}
+
 // `marks` are in the order that they were reached, and the rest refers to them by that order. A
 // mark where the walk started has no branch.
 data Walk { marks: List<Size> = [], branches: List<Branch?> = [], closers: List<Closer> = [] }

@@ -63,3 +63,23 @@ test "runs are in one series just when every loop through one passes the other" 
     }
   }
 }
+
+test "a mark hangs just when leaving out some run cuts it off from all its anchors" (
+  mark_count: MarkCount,
+  seed: u64,
+) {
+  var rng = random.new(seed)
+  runs = random_runs(edit rng, mark_count)
+  is_anchor = List.filled_by(mark_count, _ => rng.below(4) == 0)
+  for mark, hangs in hanging_marks(runs, is_anchor) {
+    // The last of these leaves nothing out.
+    is_anchored = List.filled_by(runs.size + 1, left_out => {
+      firsts = firsts_without([left_out], mark_count, runs)
+      List
+        .filled_by(mark_count, other => is_anchor[other] and firsts[other] == firsts[mark])
+        .has(true)
+    })
+
+    expect hangs == (is_anchored[runs.size] and is_anchored.has(false))
+  }
+}

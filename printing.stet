@@ -110,6 +110,7 @@ fn remark(finding: Finding) -> Str {
   match finding.grounds {
     :compared(_) if finding.is_held => ", held fixed"
     :compared(_) if is_contested(finding) => ": in only some of the largest sets"
+    :compared(_) if finding.is_hanging => ": hangs on an unchecked run"
     :compared(_) => ""
     :no_height => ": no published height"
     :no_run => ": no run touches it"

@@ -29,7 +29,10 @@ awk -v side="$side" '
 "$PROGRAM" book.csv list.csv --retire M1 > report
 
 sort moved > expected
-awk '/^M.* disturbed$/ { print $1 }' report | sort | diff expected -
+awk '/^M.* disturbed(:|$)/ { print $1 }' report | sort | diff expected -
+
+# Retiring M1 leaves the corner on a spur.
+test "$(awk '/ disturbed: hangs on an unchecked run$/ { print $1 }' report)" = M0
 
 moved=$(($(wc -l < moved)))
 sound=$((side * side - moved - 1))

@@ -22,7 +22,7 @@ test "prints the report" with scenarios {
     A             1    10.000000   10.000000        0.000         4.000  confirmed, held fixed
     B             1    11.000000   11.000000        0.000         4.000  confirmed, held fixed
     C             1    12.000000   12.000000        0.000         4.000  confirmed, held fixed
-    D             1    13.012000   13.000000      +12.000         4.000  disturbed
+    D             1    13.012000   13.000000      +12.000         4.000  disturbed: hangs on an unchecked run
 
     3 confirmed, 1 disturbed, 0 unsettled; 3 held fixed
 
@@ -164,6 +164,8 @@ test "a second part brings on the line about parts only if it has a run" with sc
   })
 }
 
+const hanging = "disturbed: hangs on an unchecked run"
+
 // Runs the command on a line of marks, whose last three are all published 0.5 m too low.
 fn run_on_line(options: Str = "") -> CommandResult {
   list = "name,height_m\nA,100\nB,101\nC,102\nD,103\nLINK,\nX,104.5\nY,105.5\nZ,106.5\n"
@@ -174,7 +176,7 @@ fn run_on_line(options: Str = "") -> CommandResult {
 test "a retirement that cuts off some marks is pointed out, before the changes" with scenarios {
   with_tool(() => {
     joined = run_on_line().stdout
-    expect joined.lines().filter(line => line.ends_with("  disturbed")).map(line => line[..1])
+    expect joined.lines().filter(line => line.ends_with("  {hanging}")).map(line => line[..1])
       == ["X", "Y", "Z"]
     expect joined.ends_with("\n4 confirmed, 3 disturbed, 1 unsettled; 0 held fixed\n")
 
@@ -216,6 +218,31 @@ test "a row with anything in it is checked, and has its true line number" with s
   with_tool(() => {
     expect run_on(sample_book, "{sample_list},,\n,,1958\n")
       == refusal(1, "list:10: the name is blank")
+  })
+}
+
+// Checking the runs.
+
+fn run_on_spur(options: Str = "") -> CommandResult {
+  book = "{run_header}A,B,1,1,second\nB,C,1,1,second\nC,D,1,1,second\n"
+  run_on(book, "name,height_m\nA,10\nB,11.1\nC,12\nD,13.2\n", options)
+}
+
+fn verdicts_in(outcome: CommandResult) -> List<Text> {
+  table = outcome.stdout.cut_text("\n\n").0.lines()
+  column = table[0].find_bytes("Verdict") else panic("a report has a column of verdicts")
+  table[1..].map(row => Text(row[column..]))
+}
+
+test "a disturbed mark hangs on its spur until that's leveled again" with scenarios {
+  with_tool(() => {
+    expect verdicts_in(run_on_spur()) == ["confirmed", "disturbed", "confirmed", hanging]
+    expect run_on_spur().stdout.ends_with("\n2 confirmed, 2 disturbed, 0 unsettled; 0 held fixed\n")
+
+    write_file("again", "{run_header}D,C,-1,1,second\n")
+    again = run_on_spur("--add-runs again")
+    expect verdicts_in(again) == ["confirmed", "disturbed", "confirmed", "disturbed"]
+    expect again.stdout.ends_with(" held fixed\n\nNo verdict changes.\n")
   })
 }
 
