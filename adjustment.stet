@@ -5,6 +5,7 @@
 // equations, in a form that never subtracts one weight from another, so it stays accurate when very
 // short runs meet very long ones. Taking the mark with the fewest links first keeps it sparse.
 import ./network { ListedRun, Observation }
+import ./precise { Precise }
 
 // Runs say nothing about the height between marks that they don't connect, so each connected part
 // of a network has a shape of its own.
@@ -18,7 +19,7 @@ pub type Micrometres = Int where -(1 << 59) <= it <= 1 << 59
 pub data AdjustedMark { position: Size, micrometres: Micrometres }
 
 // All that's known about the rise from one mark to another. Links in parallel simply add up.
-data Link { weight: F64 = 0.0, weighted_rise: F64 = 0.0 }
+data Link { weight: Precise = Precise {}, weighted_rise: Precise = Precise {} }
 
 // A mark that was taken out, and the links that it had then, by the position of their far ends.
 data Star { center: Size, links: List<(Size, Link)> }
@@ -51,7 +52,7 @@ pub fn adjust(mark_count: Size, runs: [ListedRun]) -> List<Part> {
   claim shares_out(mark_count, result)
 
   // The last mark to be taken out of a part had no links left. It's the root of the others.
-  var heights = List.filled(mark_count, 0.0)
+  var heights = List.filled(mark_count, Precise {})
   var roots = List.filled_by(mark_count, position => position)
   for star in reverse eliminate(links_of(mark_count, runs)) {
     (neighbor, _) = star.links.first() else continue
@@ -87,16 +88,16 @@ spec fn groups_roots(roots: [Int], members: Map<Int, List<Size>>) -> Bool {
 }
 
 // A run's variance grows with its length, and with the square of its order's standard factor.
-fn weight_of(observation: Observation) -> F64 {
+fn weight_of(observation: Observation) -> Precise {
   factor = F64(observation.order.standard_factor)
-  1.0 / (factor * factor * F64(observation.length))
+  Precise(1.0 / (factor * factor * F64(observation.length)))
 }
 
 fn links_of(mark_count: Size, runs: [ListedRun]) -> List<Map<Size, Link>> {
   var links = List.filled(mark_count, Map<Size, Link>())
   for run in runs {
     weight = weight_of(run.observation)
-    weighted_rise = weight * F64(run.observation.rise.units)
+    weighted_rise = weight.times(Precise(F64(run.observation.rise.units)))
     connect(edit links, run.from, run.to, Link { weight, weighted_rise })
   }
 
@@ -105,12 +106,12 @@ fn links_of(mark_count: Size, runs: [ListedRun]) -> List<Map<Size, Link>> {
 
 fn connect(edit links: List<Map<Size, Link>>, from: Size, to: Size, link: Link) {
   edit forward = links[from].get_or_insert(to, Link {})
-  forward.weight += link.weight
-  forward.weighted_rise += link.weighted_rise
+  forward.weight = forward.weight.plus(link.weight)
+  forward.weighted_rise = forward.weighted_rise.plus(link.weighted_rise)
 
   edit back = links[to].get_or_insert(from, Link {})
-  back.weight += link.weight
-  back.weighted_rise -= link.weighted_rise
+  back.weight = back.weight.plus(link.weight)
+  back.weighted_rise = back.weighted_rise.minus(link.weighted_rise)
 }
 
 // Takes out every mark, and returns them in that order.
@@ -136,32 +137,37 @@ fn eliminate(take links: List<Map<Size, Link>>) -> List<Star> {
   stars
 }
 
-fn Star.weight(self) -> F64 { @links.sum(((_, link)) => link.weight) }
+fn Star.weight(self) -> Precise { precise.sum(@links, ((_, link)) => link.weight) }
 
 // Links each pair of neighbors as the center did.
 fn Star.add_mesh(self, edit links: List<Map<Size, Link>>) {
   total = @weight()
   for at, (from, a) in @links {
     for (to, b) in @links[..at] {
-      weight = a.weight * b.weight / total
-      weighted_rise = (a.weight * b.weighted_rise - b.weight * a.weighted_rise) / total
+      weight = a.weight.times(b.weight).over(total)
+      weighted_rise =
+        a.weight.times(b.weighted_rise).minus(b.weight.times(a.weighted_rise)).over(total)
       connect(edit links, from, to, Link { weight, weighted_rise })
     }
   }
 }
 
 // Returns the weighted mean of the heights that the neighbors give the center.
-fn Star.center_height(self, heights: [F64]) -> F64 {
-  @links.sum(((to, link)) => link.weight * heights[to] - link.weighted_rise) / @weight()
+fn Star.center_height(self, heights: [Precise]) -> Precise {
+  precise
+    .sum(@links, ((to, link)) => link.weight.times(heights[to]).minus(link.weighted_rise))
+    .over(@weight())
 }
 
-fn part_of(positions: [Size], heights: [F64]) -> Part {
+fn part_of(positions: [Size], heights: [Precise]) -> Part {
   claim result.marks.size == positions.size
   claim every at, mark in result.marks { mark.position == positions[at] }
 
-  origin = heights[positions[0]]
+  // Plain floats are ample here. The extra digits could only move a height that's half way between
+  // two micrometres, and so make a report differ from one that was printed before.
+  origin = heights[positions[0]].rough
   marks = positions.map(position => {
-    micrometres = (heights[position] - origin).round().to_int(-(1 << 59), 1 << 59)
+    micrometres = (heights[position].rough - origin).round().to_int(-(1 << 59), 1 << 59)
       else panic("an adjusted height is no more than the rises add up to")
     AdjustedMark { position, micrometres }
   })
