@@ -7,6 +7,14 @@
 import ./network { ListedRun, Observation }
 import ./precise { Precise }
 
+// There's a fit for each run, in the order that they were given.
+pub data Adjustment { parts: List<Part>, fits: List<Fit> }
+
+// How a run sits in the shape, in micrometres. `residual` is its rise less the adjusted one.
+// `redundancy` is the share of a mistake in the run that shows in its residual, while the rest
+// bends the shape. It's near 1 if the other runs fix the rise well, and 0 if the run is on no loop.
+pub data Fit { residual: F64, standard_error: F64, redundancy: F64 }
+
 // Runs say nothing about the height between marks that they don't connect, so each connected part
 // of a network has a shape of its own.
 pub data Part { marks: List<AdjustedMark> }
@@ -46,21 +54,27 @@ pub spec fn shares_out(mark_count: Int, parts: [Part]) -> Bool {
     }
 }
 
-// Returns the parts in order of their first marks, each with its marks in order.
-pub fn adjust(mark_count: Size, runs: [ListedRun]) -> List<Part> {
+// The parts are in order of their first marks, each with its marks in order.
+pub fn adjust(mark_count: Size, runs: [ListedRun]) -> Adjustment {
   require every run in runs { run.to < mark_count }
-  claim shares_out(mark_count, result)
+  claim shares_out(mark_count, result.parts)
+
+  stars = eliminate(links_of(mark_count, runs))
 
   // The last mark to be taken out of a part had no links left. It's the root of the others.
   var heights = List.filled(mark_count, Precise {})
   var roots = List.filled_by(mark_count, position => position)
-  for star in reverse eliminate(links_of(mark_count, runs)) {
+  for star in reverse stars {
     (neighbor, _) = star.links.first() else continue
     roots[star.center] = roots[neighbor]
     heights[star.center] = star.center_height(heights)
   }
 
-  members_by_root(roots).map((_, positions) => part_of(positions, heights))
+  variances = rise_variances(stars)
+  Adjustment {
+    parts: members_by_root(roots).map((_, positions) => part_of(positions, heights)),
+    fits: runs.map(run => fit_of(run, heights, variances)),
+  }
 }
 
 fn members_by_root(roots: [Int]) -> Map<Int, List<Size>> {
@@ -158,6 +172,58 @@ fn Star.center_height(self, heights: [Precise]) -> Precise {
     .sum(@links, ((to, link)) => link.weight.times(heights[to]).minus(link.weighted_rise))
     .over(@weight())
 }
+
+// Returns the variance of the adjusted rise from each mark to each neighbor that it had when it was
+// taken out, in the units of 1 / weight. That covers every pair that a run or a mesh ever linked,
+// so each star finds the variances between its neighbors among those of the later stars.
+fn rise_variances(stars: [Star]) -> List<Map<Size, Precise>> {
+  var variances = List.filled(stars.size, Map<Size, Precise>())
+
+  // Where each mark is among the links of the star in hand. A Map would be several times slower.
+  var slots = List<Size?>.filled(stars.size, none)
+  for star in reverse stars {
+    total = star.weight()
+    shares = star.links.map(((_, link)) => link.weight.over(total))
+    for at, (neighbor, _) in star.links { slots[neighbor] = at }
+
+    // For each neighbor, this is the weighted mean of its variances to them all.
+    var means = List.filled(shares.size, Precise {})
+    for at, (neighbor, _) in star.links {
+      for other, variance in variances[neighbor] {
+        slot = slots[other] else continue
+        means[at] = means[at].plus(shares[slot].times(variance))
+        means[slot] = means[slot].plus(shares[at].times(variance))
+      }
+    }
+
+    // The center is the neighbors' weighted mean, give or take the errors of its own links. The
+    // variance from that mean to a neighbor is the neighbor's own mean, less half of the overall
+    // one.
+    var overall = Precise {}
+    for at, mean in means { overall = overall.plus(shares[at].times(mean)) }
+    for at, (neighbor, _) in star.links {
+      from_mean = means[at].minus(overall.times(Precise(0.5)))
+      variances[star.center][neighbor] = from_mean.plus(Precise(1.0).over(total))
+      slots[neighbor] = none
+    }
+  }
+
+  variances
+}
+
+fn fit_of(run: ListedRun, heights: [Precise], variances: [Map<Size, Precise>]) -> Fit {
+  ListedRun { from, to, observation } = run
+  weight = weight_of(observation)
+  adjusted_rise = heights[to].minus(heights[from])
+  adjusted_variance = variances[from].get(to) else variances[to][from]
+  Fit {
+    residual: Precise(F64(observation.rise.units)).minus(adjusted_rise).nearest_float(),
+    standard_error: micrometres_per_mm / weight.rough.sqrt(),
+    redundancy: Precise(1.0).minus(weight.times(adjusted_variance)).nearest_float(),
+  }
+}
+
+const micrometres_per_mm = 1000.0
 
 fn part_of(positions: [Size], heights: [Precise]) -> Part {
   claim result.marks.size == positions.size

@@ -7,13 +7,28 @@ fn run(from: Size, to: Size, rise: Height, length: Length = 1, order: Order = :f
 }
 
 fn shape(mark_count: Size, runs: [ListedRun]) -> List<List<(Int, Int)>> {
-  adjust(mark_count, runs)
+  adjust(mark_count, runs).parts
     .map(part => part.marks.map(mark => (Int(mark.position), mark.micrometres)))
 }
 
 test "a loop's misclosure is shared out by length" {
   loop_runs = [run(0, 1, 1, 1), run(1, 2, 1, 2), run(0, 2, 2.006, 3)]
   expect shape(3, loop_runs) == [[(0, 0), (1, 1_001_000), (2, 2_003_000)]]
+}
+
+test "a loop's runs share its one redundancy by length, and a spur has none" {
+  runs = [run(0, 1, 1, 1), run(1, 2, 1, 4), run(0, 2, 2.014, 9), run(2, 3, 5, 16)]
+  fits = adjust(4, runs).fits
+  for at, (residual, standard_error, redundancy) in [
+    (-1000.0, 4000.0, 1.0 / 14.0),
+    (-4000.0, 8000.0, 4.0 / 14.0),
+    (9000.0, 12_000.0, 9.0 / 14.0),
+    (0.0, 16_000.0, 0.0),
+  ] {
+    expect fits[at].residual.is_near(residual, 1e-9)
+    expect fits[at].standard_error.is_near(standard_error, 1e-9)
+    expect fits[at].redundancy.is_near(redundancy, 1e-15)
+  }
 }
 
 test "a first-order run counts for nine of the third order" {
@@ -96,7 +111,7 @@ test "each height is the exact solution, to the nearest micrometre" (leveled: [L
   runs = leveled
     .filter(each_run => each_run.a != each_run.b)
     .map(Leveled { a, b, observation } => ListedRun { from: min(a, b), to: max(a, b), observation })
-  parts = adjust(model_marks, runs)
+  parts = adjust(model_marks, runs).parts
   exact = exact_heights(runs)
   expect (parts.size == 1) == (exact is not none)
 
@@ -194,7 +209,7 @@ test "every part of a larger network has its exact solution" (
     }
   }
 
-  parts = adjust(mark_count, runs)
+  parts = adjust(mark_count, runs).parts
   expected = connected_parts(mark_count, runs)
   expect parts.map(part => part.marks.map(mark => Int(mark.position))) == expected
   for at, members in expected {
@@ -229,7 +244,12 @@ test "hundreds of marks get the heights that their loops were built around" (
     }
   }
 
-  expect shape(heights.size, runs) == connected_parts(heights.size, runs).map(members => {
+  parts = connected_parts(heights.size, runs)
+  expect shape(heights.size, runs) == parts.map(members => {
     members.map(mark => (mark, heights[mark] - heights[members[0]]))
   })
+
+  // The redundancies of any network add up to the number of runs that it could do without.
+  redundancy = adjust(heights.size, runs).fits.sum(fit => fit.redundancy)
+  expect redundancy.is_near(F64(runs.size - heights.size + parts.size), 1e-9)
 }

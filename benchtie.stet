@@ -48,7 +48,7 @@ pub fn assess(survey: Network, rule: readonly fn(Order) -> Factor) -> Report {
   }
 
   // Each part is judged by its own shape, and each mark by the tolerance that its runs give it.
-  claim every at, part in adjustment.adjust(listed.marks.size, listed.runs) {
+  claim every at, part in adjustment.adjust(listed.marks.size, listed.runs).parts {
     reports_on_part(result.findings, at + 1, part.marks, listed.marks, tolerances_of(listed, rule))
   }
 
@@ -58,7 +58,7 @@ pub fn assess(survey: Network, rule: readonly fn(Order) -> Factor) -> Report {
   listing = survey.listing()
   tolerances = mark_tolerances(listing, rule)
   prove tolerances == tolerances_of(listed, rule)
-  parts = adjustment.adjust(listing.marks.size, listing.runs)
+  parts = adjustment.adjust(listing.marks.size, listing.runs).parts
 
   var findings = List<Finding>()
   spec var by_part = List<List<Finding>>()
