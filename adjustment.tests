@@ -1,5 +1,6 @@
 import big { Integer }
 import random
+import ./exact { connected_parts, exact_part, variance }
 import ./tolerance { Height, Length, Order }
 
 fn run(from: Size, to: Size, rise: Height, length: Length = 1, order: Order = :first) -> ListedRun {
@@ -71,14 +72,6 @@ fn determinant(rows: [List<Integer>]) -> Integer {
   total
 }
 
-fn variance(observation: Observation) -> Int {
-  observation.length.units * match observation.order {
-    :first => 1
-    :second => 4
-    :third => 9
-  }
-}
-
 // Returns each mark's height above mark 0 in nanometres, or none if they aren't all connected.
 fn exact_heights(runs: [ListedRun]) -> List<Int>? {
   var scale = Integer.from_int(1)
@@ -112,76 +105,18 @@ test "each height is the exact solution, to the nearest micrometre" (leveled: [L
     .filter(each_run => each_run.a != each_run.b)
     .map(Leveled { a, b, observation } => ListedRun { from: min(a, b), to: max(a, b), observation })
   parts = adjust(model_marks, runs).parts
-  exact = exact_heights(runs)
-  expect (parts.size == 1) == (exact is not none)
+  solution = exact_heights(runs)
+  expect (parts.size == 1) == (solution is not none)
 
   // Within a nanometre of half way, either neighbor will do.
-  if exact is some(nanometres) {
+  if solution is some(nanometres) {
     for mark in parts[0].marks {
       expect (mark.micrometres * 1000 - nanometres[mark.position]).abs() <= 501
     }
   }
 }
 
-// Cramer's rule is too slow for more marks, so this model eliminates, still in whole numbers. It
-// finds the parts by itself.
-
-// Returns the parts in order of their first marks, each with its marks in order.
-fn connected_parts(mark_count: Size, runs: [ListedRun]) -> List<List<Int>> {
-  var firsts = List.filled_by(mark_count, mark => Int(mark))
-  for ListedRun { from, to, .. } in runs {
-    (kept, joined) = (min(firsts[from], firsts[to]), max(firsts[from], firsts[to]))
-    firsts = firsts.map(first => if first == joined { kept } else { first })
-  }
-
-  List.filled_by(mark_count, mark => Int(mark)).group_by(mark => firsts[mark]).values()
-}
-
-fn quotient(dividend: Integer, divisor: Integer) -> Integer {
-  dividend.div_rounded(divisor, :half_even) else panic("a connected part has one solution")
-}
-
-// Solves equations whose last column is their right side, by Bareiss's method. Only the last
-// division leaves a remainder.
-fn solve(take rows: List<List<Integer>>) -> List<Int> {
-  var divisor = Integer.from_int(1)
-  for pivot in 0..rows.size {
-    top = copy rows[pivot]
-    for at, edit row in rows {
-      if at == pivot { continue }
-      row = List.filled_by(row.size, column => {
-        quotient(row[column].mul(top[pivot]).sub(top[column].mul(row[pivot])), divisor)
-      })
-    }
-
-    divisor = top[pivot]
-  }
-
-  rows.map(row => quotient(row[rows.size], divisor).to_int() else panic("a height fits"))
-}
-
-// Returns each member's height above the first, in nanometres.
-fn exact_part(members: [Int], runs: [ListedRun]) -> List<Int> {
-  var scale = Integer.from_int(36)
-  for units in Set.of(runs.map(each_run => each_run.observation.length.units)) {
-    scale = scale.mul_int(units)
-  }
-
-  var rows = List.filled(members.size, List.filled(members.size + 1, Integer.from_int(0)))
-  for ListedRun { from, to, observation } in runs {
-    (some(start), some(end)) = (members.find(from), members.find(to)) else continue
-    weight = quotient(scale, Integer.from_int(variance(observation)))
-    for (near, far, sign) in [(start, end, -1), (end, start, 1)] {
-      edit row = rows[near]
-      row[near] = row[near].add(weight)
-      row[far] = row[far].sub(weight)
-      row[members.size] =
-        row[members.size].add(weight.mul_int(sign * observation.rise.units * 1000))
-    }
-  }
-
-  [0] + solve(rows[1..].map(row => copy row[1..]))
-}
+// Cramer's rule is too slow for more marks, so these use the model in exact.tests.
 
 type MarkCount = Int where 1 <= it <= 16
 type GroupCount = Int where 1 <= it <= 4
