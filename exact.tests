@@ -46,13 +46,19 @@ fn solve(take rows: List<List<Integer>>) -> List<Int> {
   rows.map(row => quotient(row[rows.size], divisor).to_int() else panic("a height fits"))
 }
 
-// Returns each member's height above the first, in nanometres.
-pub fn exact_part(members: [Int], runs: [ListedRun]) -> List<Int> {
+// Every run's variance divides this, so it makes their weights whole.
+fn scale_of(runs: [ListedRun]) -> Integer {
   var scale = Integer.from_int(36)
   for units in Set.of(runs.map(each_run => each_run.observation.length.units)) {
     scale = scale.mul_int(units)
   }
 
+  scale
+}
+
+// Returns a row for each member, whose last column is its right side, in nanometres.
+fn normal_equations(members: [Int], runs: [ListedRun]) -> List<List<Integer>> {
+  scale = scale_of(runs)
   var rows = List.filled(members.size, List.filled(members.size + 1, Integer.from_int(0)))
   for ListedRun { from, to, observation } in runs {
     (some(start), some(end)) = (members.find(from), members.find(to)) else continue
@@ -66,5 +72,26 @@ pub fn exact_part(members: [Int], runs: [ListedRun]) -> List<Int> {
     }
   }
 
+  rows
+}
+
+fn solve_above_first(rows: [List<Integer>]) -> List<Int> {
   [0] + solve(rows[1..].map(row => copy row[1..]))
+}
+
+// Returns each member's height above the first, in nanometres.
+pub fn exact_part(members: [Int], runs: [ListedRun]) -> List<Int> {
+  solve_above_first(normal_equations(members, runs))
+}
+
+// Returns the root of the sum of a run's variance and that of the rise that `others` give between
+// its marks, in nanometres. The latter is read from the inverse of their normal equations.
+pub fn exact_allowance(members: [Int], others: [ListedRun], run: ListedRun) -> Int {
+  signs = members.map(mark => Int(mark == run.to) - Int(mark == run.from))
+  var rows = normal_equations(members, others)
+  for at, edit row in rows { row[members.size] = scale_of(others).mul_int(signs[at] * 1_000_000) }
+
+  var millionths = Integer.from_int(variance(run.observation) * 1_000_000)
+  for at, entry in solve_above_first(rows) { millionths = millionths.add_int(signs[at] * entry) }
+  millionths.mul_int(16).magnitude.sqrt().to_integer().to_int() else panic("an allowance fits")
 }
