@@ -4,16 +4,18 @@ pub module
 
 part benchtie_proofs, benchtie_rules
 
-import ./adjustment { AdjustedMark }
+import ./adjustment { AdjustedMark, Adjustment }
 import ./agreement { Tie }
+import ./checking { CheckedRun }
 import ./loops
 import ./network { ListedMark, ListedRun, Listing, Network }
 import ./tolerance { Factor, Height, Length, Metres, Millimetres, Order, Tolerance }
 
 pub type Verdict = agreement.Verdict
 
-// There's a finding for each benchmark, sorted by name.
-pub data Report { findings: List<Finding> }
+// There's a finding for each benchmark, sorted by name. The runs are sorted by their marks' names,
+// and then by rise, length and order.
+pub data Report { findings: List<Finding>, runs: List<CheckedRun> = [] }
 
 pub data Finding {
   name: Text,
@@ -55,10 +57,22 @@ pub fn assess(survey: Network, rule: readonly fn(Order) -> Factor) -> Report {
   // Whatever the rules above say, nobody is shown a verdict that its own figures contradict.
   claim every finding in result.findings { is_borne_out(finding) }
 
+  // It has each run once, with the word that its figures call for.
+  claim checking.are_runs_of(result.runs, listed, result.findings.map(finding => finding.part))
+  claim checking.have_right_outcomes(result.runs)
+
+  // No blunder that shows goes without a suspect, and no run in a series is blamed ahead of the
+  // rest.
+  claim checking.have_suspects(result.runs)
+  claim checking.follow_series(
+    result.runs.map(run => run.closure),
+    loops.legs_of(listed.marks.size, listed.runs),
+  )
+
   listing = survey.listing()
   tolerances = mark_tolerances(listing, rule)
   prove tolerances == tolerances_of(listed, rule)
-  parts = adjustment.adjust(listing.marks.size, listing.runs).parts
+  Adjustment { parts, fits } = adjustment.adjust(listing.marks.size, listing.runs)
 
   var findings = List<Finding>()
   spec var by_part = List<List<Finding>>()
@@ -112,7 +126,8 @@ pub fn assess(survey: Network, rule: readonly fn(Order) -> Factor) -> Report {
     finding.is_hanging = finding.verdict == :disturbed and hangs[at]
   }
 
-  Report { findings }
+  runs = checking.check_runs(listing, findings.map(finding => finding.part), fits)
+  Report { findings, runs }
 }
 
 // A run that's shorter than this is a short tie, such as one to a reference mark.

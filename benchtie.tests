@@ -93,6 +93,31 @@ test "parts that no run connects are judged apart" {
   expect verdicts(survey) == List.filled(5, Verdict.confirmed)
 }
 
+fn outcomes(survey: Network) -> List<Text> {
+  assess(survey, standard_rule).runs.map(run => Text(run.outcome.word))
+}
+
+test "each part's suspects are the runs with its greatest ratio, and not its greatest misclosure" {
+  var survey = level_line(List.filled(7, none))
+  survey.retire("E")
+  survey.add_run("A", "B", leveled(0.02))
+  survey.add_run("B", "C", leveled(0.05, 99))
+  survey.add_run("F", "G", leveled(0.006))
+  expect outcomes(survey)
+    == ["suspect", "suspect", "fails", "fails", "unchecked", "suspect", "suspect"]
+}
+
+test "runs on different loops are all suspects if their rounded figures have the same ratio" {
+  var survey = level_line([none, none, none])
+  survey.add_run("A", "B", leveled(0.016, 3))
+  survey.add_run("B", "C", leveled(0.024, 8))
+  expect outcomes(survey) == ["suspect", "suspect", "suspect", "suspect"]
+
+  survey.leave_out("B", "C", leveled(0.024, 8))
+  survey.add_run("B", "C", leveled(0.024001, 8))
+  expect outcomes(survey) == ["fails", "fails", "suspect", "suspect"]
+}
+
 // Generated networks are nearly level, so that many of their heights almost agree.
 
 type Mark = Int where 0 <= it < 6
@@ -163,7 +188,33 @@ test "the order and the direction of the runs don't matter" (sketch: Sketch) {
     run = Leveling { ..run, from: run.to, to: run.from, wobble: -run.wobble }
   }
 
-  expect findings(backward.network()) == findings(sketch.network())
+  expect assess(backward.network(), standard_rule) == assess(sketch.network(), standard_rule)
+}
+
+test "neither the published heights nor the tolerances change the check of a run" (
+  sketch: Sketch,
+  wobbles: [Wobble; 6],
+  factors: [Factor; 3],
+) {
+  other = assess(Sketch { ..sketch, wobbles }.network(), order => factors[Int(order)])
+  expect other.runs == assess(sketch.network(), standard_rule).runs
+}
+
+// Without its errors a sketch is level, so one blunder is all that's wrong with it.
+test "a lone blunder is always among the suspects, unless it's on no loop" (
+  sketch: Sketch,
+  from: Mark,
+  to: Mark,
+) {
+  var level = sketch
+  for edit run in level.runs { run.wobble = 0 }
+  var survey = level.network()
+  if from != to { survey.add_run(name_at(from), name_at(to), leveled(1)) }
+
+  for run in assess(survey, standard_rule).runs.filter(run => run.observation.rise != 0) {
+    closure = run.closure else continue
+    expect run.outcome == :suspect and closure.misclosure.units == run.observation.rise.units
+  }
 }
 
 // A short tie may lead to any mark, or to a new one beside the sketch's six.

@@ -2,29 +2,82 @@
 
 pub module
 
+part checking_rules
+
 import ./adjustment { Fit }
 import ./loops { Leg, Series }
+import ./network { Listing, Observation }
 import ./tolerance { Millimetres }
+
+// `from` comes before `to` by name, and the rise and the misclosure are signed to suit. A run
+// that's on no loop has no closure.
+pub data CheckedRun {
+  from: Text,
+  to: Text,
+  part: Size,
+  observation: Observation,
+  closure: Closure?,
+  outcome: Outcome,
+}
+
+pub table Outcome | word: Str {
+  unchecked       | "unchecked"
+  passing         | "passes"
+  suspect         | "suspect"
+  failing         | "fails"
+}
 
 // `misclosure` is a run's rise, less the rise between its marks when the other runs are adjusted
 // without it. `allowance` is the root of the sum of those two rises' variances.
 pub data Closure { misclosure: Millimetres, allowance: Allowance }
 pub type Allowance = Millimetres where it > 0
 
-internal spec fn are_same_but_for_sign(a: Closure?, b: Closure?) -> Bool {
-  (some(one), some(other)) = (a, b) else return a == b
-  one.allowance == other.allowance and one.misclosure.units.abs() == other.misclosure.units.abs()
+internal fn check_runs(listing: Listing, mark_parts: [Size], fits: [Fit]) -> List<CheckedRun> {
+  claim are_runs_of(result, listing, mark_parts)
+  claim have_right_outcomes(result) and have_suspects(result)
+  claim follow_series(
+    result.map(run => run.closure),
+    loops.legs_of(listing.marks.size, listing.runs),
+  )
+
+  closures = closures_of(loops.legs_of(listing.marks.size, listing.runs), fits)
+  parts = listing.runs.map(run => mark_parts[run.from])
+  worst = worst_by_part(parts, closures)
+  List.filled_by(listing.runs.size, at => CheckedRun {
+    from: listing.marks[listing.runs[at].from].name,
+    to: listing.marks[listing.runs[at].to].name,
+    part: parts[at],
+    observation: listing.runs[at].observation,
+    closure: closures[at],
+    outcome: closures[at].map(closure => closure.outcome(worst[parts[at]])) else :unchecked,
+  })
+}
+
+fn Closure.outcome(self, worst_in_part: Closure) -> Outcome {
+  if @misclosure.abs() <= @allowance { return :passing }
+  if worst_in_part.is_worse_than(self) { :failing } else { :suspect }
+}
+
+// The ratios are compared without dividing, so that equal ones tie.
+fn Closure.is_worse_than(self, other: Closure) -> Bool {
+  i128(@misclosure.abs().units) * other.allowance.units
+    > i128(other.misclosure.abs().units) * @allowance.units
+}
+
+fn worst_by_part(parts: [Size], closures: [Closure?]) -> Map<Size, Closure> {
+  var worst = Map<Size, Closure>()
+  for at, part in parts {
+    closure = closures[at] else continue
+    if worst.get(part) is some(known) and not closure.is_worse_than(known) { continue }
+    worst[part] = closure
+  }
+
+  worst
 }
 
 // Returns each run's figures, or none if it's on no loop.
-internal fn closures_of(legs: [Leg?], fits: [Fit]) -> List<Closure?> {
-  claim result.size == legs.size
-  claim every at, closure in result { (closure is none) == (legs[at] is none) }
-  claim every a in 0..legs.size {
-    every b in 0..legs.size {
-      if legs[a]?.series == legs[b]?.series { are_same_but_for_sign(result[a], result[b]) }
-    }
-  }
+fn closures_of(legs: [Leg?], fits: [Fit]) -> List<Closure?> {
+  claim follow_series(result, legs)
 
   // A series is worked out just once, so that rounding can't set one of its runs ahead of the
   // others. The run with the most redundancy gives the most accurate figures.

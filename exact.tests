@@ -89,7 +89,9 @@ pub fn exact_part(members: [Int], runs: [ListedRun]) -> List<Int> {
 pub fn exact_allowance(members: [Int], others: [ListedRun], run: ListedRun) -> Int {
   signs = members.map(mark => Int(mark == run.to) - Int(mark == run.from))
   var rows = normal_equations(members, others)
-  for at, edit row in rows { row[members.size] = scale_of(others).mul_int(signs[at] * 1_000_000) }
+  for at, edit row in rows {
+    row[members.size] = scale_of(others).mul_int(signs[at] * 1_000_000)
+  }
 
   var millionths = Integer.from_int(variance(run.observation) * 1_000_000)
   for at, entry in solve_above_first(rows) { millionths = millionths.add_int(signs[at] * entry) }
