@@ -5,9 +5,12 @@ pub module
 import unicode
 import ./benchtie { Finding, Report, Verdict }
 import ./changes { Change, Status }
+import ./checking { CheckedRun }
 import ./tolerance { Metres, Millimetres }
 
-pub fn report_text(report: Report) -> Text {
+// The section on runs is there only if there are suspects, and lists only those, unless `all_runs`
+// asks for every run.
+pub fn report_text(report: Report, all_runs: Bool = false) -> Text {
   findings = report.findings
   header: List<Text> = [
     "Benchmark", "Part", "Published m", "Adjusted m", "Residual mm", "Tolerance mm", "Verdict",
@@ -42,7 +45,65 @@ pub fn report_text(report: Report) -> Text {
     )
   }
 
+  shown = report.runs.filter(run => all_runs or run.outcome == :suspect)
+  if all_runs or not shown.is_empty() {
+    text.add("\n")
+    for part in parts_in_doubt(report.runs) {
+      text.add("Part {part} has runs that don't close, so its verdicts are in doubt.\n")
+    }
+
+    text.add(table_of_runs(shown))
+  }
+
   text
+}
+
+// Returns the parts that have a suspect, in order.
+fn parts_in_doubt(runs: [CheckedRun]) -> List<Size> {
+  claim every part: Size {
+    result.has(part) == runs.any(run => run.part == part and run.outcome == :suspect)
+  }
+
+  claim every later in 0..result.size {
+    every earlier in 0..later { result[earlier] < result[later] }
+  }
+
+  Set.of(runs.filter(run => run.outcome == :suspect).map(run => run.part)).keys().sorted()
+}
+
+fn table_of_runs(runs: [CheckedRun]) -> Text {
+  header: List<Text> = [
+    "From", "To", "Part", "Rise m", "Length km", "Misclosure mm", "Allowed mm", "Order", "Check",
+  ]
+  unicode.format_table([header] + runs.map(row_of_run), [
+    :left,
+    :left,
+    :right,
+    :right,
+    :right,
+    :right,
+    :right,
+  ])
+}
+
+fn row_of_run(run: CheckedRun) -> List<Text> {
+  (misclosure, allowed) = if run.closure is some(closure) {
+    (signed(closure.misclosure), "{closure.allowance}")
+  } else {
+    ("-", "-")
+  }
+
+  [
+    run.from,
+    run.to,
+    "{run.part}",
+    "{run.observation.rise}",
+    "{run.observation.length}",
+    misclosure,
+    allowed,
+    run.observation.order.name,
+    run.outcome.word,
+  ]
 }
 
 // A part is connected, and a run joins two different marks, so it has runs if it has two marks.

@@ -49,6 +49,42 @@ test "each part whose sets tie is pointed out once, and no other" {
       + [1, 2, 3].filter(part => not is_tied[part - 1]).map(cut_off_line)
 }
 
+fn doubt_line(part: Int) -> Text {
+  "Part {part} has runs that don't close, so its verdicts are in doubt."
+}
+
+test "the suspects of all parts are in one table, after the lines about parts" {
+  var survey = Network()
+  for name in ["A", "B", "C", "D", "E", "F", "G"] {
+    survey.add_benchmark(name, if name < "F" { none } else { 10 })
+  }
+
+  survey.add_run("A", "D", leveled(1))
+  for (from, to) in [("E", "D"), ("B", "C"), ("F", "G")] { survey.add_run(from, to, leveled(0)) }
+  survey.add_run("E", "D", leveled(0.1, 3))
+  survey.add_run("B", "C", leveled(0.01, 0.25, :second))
+  survey.add_run("F", "G", leveled(0))
+  expect report_text(assess(survey, standard_rule)).cut_text("\n\n").1 == """
+    2 confirmed, 0 disturbed, 5 unsettled; 0 held fixed
+    {cut_off_line(3)}
+
+    {doubt_line(1)}
+    {doubt_line(2)}
+    From  To  Part     Rise m  Length km  Misclosure mm  Allowed mm  Order   Check
+    B     C      2   0.000000   1.000000        -10.000       5.657  first   suspect
+    B     C      2   0.010000   0.250000        +10.000       5.657  second  suspect
+    D     E      1  -0.100000   3.000000       -100.000       8.000  first   suspect
+    D     E      1   0.000000   1.000000       +100.000       8.000  first   suspect
+
+    """
+}
+
+test "when all runs are asked for, the section is there even if there are none" {
+  expect report_text(assess(level_line([10]), standard_rule), all_runs: true).ends_with(
+    " held fixed\n\nFrom  To  Part  Rise m  Length km  Misclosure mm  Allowed mm  Order  Check\n"
+  )
+}
+
 test "a change shows both statuses, and which report lacks the benchmark" {
   confirmed = Status { verdict: :confirmed, is_held: false }
   expect changes_text([
@@ -120,4 +156,27 @@ test "where several parts have runs, no mark is confirmed without the line for i
   // They end the report, and there are no others.
   text = report_text(report)
   expect text.ends_with(expected.join("")) and text.count("is joined to") == expected.size
+}
+
+test "no part has a run that doesn't close without the warning and a suspect" (
+  drawn: [(Leveling, Step); 9],
+  all_runs: Bool,
+) {
+  var survey = Network()
+  for at in 0..8 { survey.add_benchmark(name_at(at), none) }
+  for (Leveling { from, to, is_short }, step) in drawn {
+    if from == to { continue }
+    observation = leveled(Metres.units(step * 5000), if is_short { 0.1 } else { 1 })
+    survey.add_run(name_at(from), name_at(to), observation)
+  }
+
+  report = assess(survey, standard_rule)
+  lines = report_text(report, all_runs).lines()
+  for part in 1..=8 {
+    closures = report.runs.filter(run => run.part == part).filter_map(run => run.closure)
+    is_in_doubt = closures.any(closure => closure.misclosure.abs() > closure.allowance)
+    expect lines.has(doubt_line(part)) == is_in_doubt
+    expect lines.any(line => line.ends_with("  suspect") and line.words().get(2) == "{part}")
+      == is_in_doubt
+  }
 }

@@ -18,6 +18,7 @@ data Options {
   field_book: cli.File,               // CSV with the columns from, to, rise_m, length_km and order
   published_list: cli.File,           // CSV with the columns name and height_m
   tolerances: List<OrderFactor>,      // mm per √km, in place of first=4, second=8 or third=12
+  all_runs: Bool,                     // show the check of every run, and not just the suspects
   added_runs: List<cli.File>,         // add the runs of another field book
   left_out: List<cli.File>,           // leave out the runs that a file lists, as a field book does
   retired: List<Text>,                // retire a benchmark, and the runs that touch it
@@ -93,9 +94,9 @@ fn run(options: Options) {
   before = benchtie.assess(survey, order => factor_of(order, options.tolerances))
   output = if options.has_changes() {
     after = assess_changed(survey, options)
-    "{printing.report_text(after)}\n{printing.changes_text(changes.between(before, after))}"
+    "{printing.report_text(after, options.all_runs)}\n{printing.changes_text(changes.between(before, after))}"
   } else {
-    printing.report_text(before)
+    printing.report_text(before, options.all_runs)
   }
 
   io.with_stdout(printer => printer(output)) catch e {

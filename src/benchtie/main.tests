@@ -223,9 +223,113 @@ test "a row with anything in it is checked, and has its true line number" with s
 
 // Checking the runs.
 
+test "every run of the sample passes, whatever the tolerances are" with scenarios {
+  table = """
+    From    To      Part     Rise m  Length km  Misclosure mm  Allowed mm  Order   Check
+    BRIDGE  COURT      1   5.839100   3.100000         +2.349      20.774  second  passes
+    BRIDGE  DEPOT      1   3.483000   2.400000         -3.104      19.434  second  passes
+    BRIDGE  TBM1       1  -1.026500   0.900000         +2.720      31.306  third   passes
+    CHURCH  COURT      1  -8.521300   2.600000         +1.200       9.716  first   passes
+    CHURCH  SCHOOL     1  -4.237400   2.100000         -1.200       9.716  first   passes
+    COURT   DEPOT      1  -2.353200   1.600000         +2.349      20.774  second  passes
+    COURT   SCHOOL     1   4.285100   1.200000         +1.200       9.716  first   passes
+    DEPOT   MILL       1  -6.774200   3.800000         -2.720      31.306  third   passes
+    MILL    TBM1       1   2.261000   1.400000         -2.720      31.306  third   passes
+
+    """
+  with_tool(() => {
+    expect run_on(sample_book, sample_list) == CommandResult { stdout: sample_report }
+    expect run_command("book list --all-runs")
+      == CommandResult { stdout: "{sample_report}\n{table}" }
+    expect ending_with("--all-runs --tolerance second=1") == table
+  })
+}
+
+// Returns the marks, the figures and the word of each run that's shown.
+fn checks_in(outcome: CommandResult) -> List<Text> {
+  rows = outcome.stdout.lines().map(line => line.words().list())
+  rows
+    .filter(row => row.size == 9 and Order.from_name(row[7]) is not none)
+    .map(row => "{row[0]} {row[1]} {row[5]} {row[6]} {row[8]}")
+}
+
+fn misbooked_sample() -> Text { sample_book.replace("-3.4830", "-3.5830") }
+
+const doubt_line = "Part 1 has runs that don't close, so its verdicts are in doubt."
+
+test "a misbooked rise is the one suspect" with scenarios {
+  with_tool(() => {
+    outcome = run_on(misbooked_sample(), sample_list)
+    bridge = outcome.stdout.lines()[1].words().list()
+    expect outcome.exit_code == 0 and bridge[4] == "+40.003" and bridge[6..] == ["disturbed"]
+    expect outcome.stdout.cut_text("\n\n").1 == """
+      4 confirmed, 2 disturbed, 1 unsettled; 4 held fixed
+
+      {doubt_line}
+      From    To     Part    Rise m  Length km  Misclosure mm  Allowed mm  Order   Check
+      BRIDGE  DEPOT     1  3.583000   2.400000        +96.896      19.434  second  suspect
+
+      """
+
+    expect ending_with("--all-runs").starts_with("{doubt_line}\nFrom")
+    checks = checks_in(run_command("book list --all-runs"))
+    expect checks.map(check => check.cut_last(' ').1 else "")
+      == ["fails", "suspect", "fails", "passes", "passes", "fails", "passes", "fails", "fails"]
+    expect checks[0] == "BRIDGE COURT -82.767 20.774 fails"
+    expect checks[8] == "MILL TBM1 +63.477 31.306 fails"
+  })
+}
+
+test "one micrometre makes suspects of a whole loop" with scenarios {
+  with_tool(() => {
+    for (rise, size, word) in [("-1.984", "16.000", "passes"), ("-1.983999", "16.001", "suspect")] {
+      book = "{run_header}A,B,1,1,second\nB,C,1,1,second\nC,A,{rise},2,second\n"
+      outcome = run_on(book, "name,height_m\nA,10\nB,11\nC,12\n", "--all-runs")
+      expect checks_in(outcome)
+        == ["A B +{size} 16.000 {word}", "A C -{size} 16.000 {word}", "B C +{size} 16.000 {word}"]
+      expect verdicts_in(outcome) == List.filled(3, Text("confirmed, held fixed"))
+      expect outcome.stdout.contains(doubt_line) == (word == "suspect")
+    }
+  })
+}
+
+fn run_on_repeats(options: Str) -> CommandResult {
+  book = "{run_header}A,B,1,1,first\nA,B,1.03,1,first\nB,A,-1.03,1,first\n"
+  run_on(book, "name,height_m\nA,10\nB,11\n", options)
+}
+
+test "of three runs between two marks, the odd one is the suspect" with scenarios {
+  with_tool(() => {
+    expect checks_in(run_on_repeats("")) == ["A B -30.000 4.899 suspect"]
+    expect checks_in(run_on_repeats("--all-runs"))
+      == ["A B -30.000 4.899 suspect", "A B +15.000 4.899 fails", "A B +15.000 4.899 fails"]
+  })
+}
+
 fn run_on_spur(options: Str = "") -> CommandResult {
   book = "{run_header}A,B,1,1,second\nB,C,1,1,second\nC,D,1,1,second\n"
   run_on(book, "name,height_m\nA,10\nB,11.1\nC,12\nD,13.2\n", options)
+}
+
+test "a spur's runs are unchecked until they're leveled again" with scenarios {
+  with_tool(() => {
+    expect run_on_spur("--all-runs").stdout == run_on_spur().stdout + """
+
+      From  To  Part    Rise m  Length km  Misclosure mm  Allowed mm  Order   Check
+      A     B      1  1.000000   1.000000              -           -  second  unchecked
+      B     C      1  1.000000   1.000000              -           -  second  unchecked
+      C     D      1  1.000000   1.000000              -           -  second  unchecked
+
+      """
+
+    write_file("again", "{run_header}D,C,-1,1,second\n")
+    expect checks_in(run_on_spur("--all-runs --add-runs again")) == [
+      "A B - - unchecked",
+      "B C - - unchecked",
+      "C D 0.000 11.314 passes",
+      "C D 0.000 11.314 passes",
+    ]
+  })
 }
 
 fn verdicts_in(outcome: CommandResult) -> List<Text> {
@@ -248,8 +352,6 @@ test "a disturbed mark hangs on its spur until that's leveled again" with scenar
 
 // Leaving runs out.
 
-fn misbooked_sample() -> Text { sample_book.replace("-3.4830", "-3.5830") }
-
 test "leaving out a misbooked run clears its mark, and so does leveling it again" with scenarios {
   change = "Changed  Before     After\nBRIDGE   disturbed  confirmed, held fixed\n"
   with_tool(() => {
@@ -264,9 +366,13 @@ test "leaving out a misbooked run clears its mark, and so does leveling it again
   })
 }
 
-fn run_on_repeats(options: Str) -> CommandResult {
-  book = "{run_header}A,B,1,1,first\nA,B,1.03,1,first\nB,A,-1.03,1,first\n"
-  run_on(book, "name,height_m\nA,10\nB,11\n", options)
+test "a row leaves out just one of two like runs" with scenarios {
+  with_tool(() => {
+    write_file("one", "{run_header}A,B,1.03,1,first\n")
+    outcome = run_on_repeats("--leave-out one")
+    expect checks_in(outcome) == ["A B -30.000 5.657 suspect", "A B +30.000 5.657 suspect"]
+    expect outcome.stdout.ends_with("suspect\n\nNo verdict changes.\n")
+  })
 }
 
 fn no_run_remains(place: Str, from: Str, to: Str) -> CommandResult {
@@ -340,7 +446,8 @@ fn field_book(runs: [AddedRun]) -> Text {
   run_header + rows.join("")
 }
 
-test "a changed network is reported as edited files would be" (given: SomeOptions) with scenarios {
+test "a changed network is reported as edited files would be" (given: SomeOptions, all_runs: Bool)
+    with scenarios {
   with_tool(() => {
     var runs = List.filled_by(3, at => {
       AddedRun { from: Mark.all[at], to: Mark.all[at + 1], error: 0, order: Order.all[at] }
@@ -378,7 +485,8 @@ test "a changed network is reported as edited files would be" (given: SomeOption
       }
     }
 
-    changed = run_command(command)
+    flag = if all_runs { " --all-runs" } else { "" }
+    changed = run_command("{command}{flag}")
 
     heights = ["10", "11", "12", "13.012"]
     rows = marks.map(mark => "{mark.label()},{heights[Int(mark)]}\n")
@@ -386,9 +494,11 @@ test "a changed network is reported as edited files would be" (given: SomeOption
     write_file("book", field_book(runs.filter(run => marks.has(run.from) and marks.has(run.to))))
     for order, factor in new_factors { factors[order] = factor }
     tolerances = factors.map((order, factor) => " --tolerance {order.name}={factor}")
-    edited = run_command("book list{tolerances.join("")}")
+    edited = run_command("book list{tolerances.join("")}{flag}")
 
     expect changed.exit_code == 0 and edited.exit_code == 0
-    expect changed.stdout.split_text("\n\n")[..2].join("\n\n").trim() == edited.stdout.trim()
+    expect changed.stdout.starts_with(edited.stdout)
+    rest = changed.stdout[edited.stdout.size..]
+    expect rest == "" or rest == "\nNo verdict changes.\n" or rest.starts_with("\nChanged  ")
   })
 }
