@@ -1,7 +1,8 @@
 #!/bin/sh
 # Runs the built program, $PROGRAM, on more marks than a county has: a square grid, which has far
 # more loops than real leveling does. The runs are up to 0.2 mm out, and every 97th mark is
-# published 5 cm too high. Just those have to be found disturbed.
+# published 5 cm too high. Just those have to be found disturbed. Then one run is misbooked by
+# 0.1 m, and has to be the only suspect.
 set -e
 side=${1:-120}
 scratch=$(mktemp -d)
@@ -38,3 +39,18 @@ moved=$(($(wc -l < moved)))
 sound=$((side * side - moved - 1))
 grep -qx "$sound confirmed, $moved disturbed, 0 unsettled; $sound held fixed" report
 test "$(tail -n 1 report)" = "M1       confirmed, held fixed  retired"
+test "$(grep -c 'in doubt' report)" = 0
+
+awk -F, -v OFS=, -v line=$((side * side)) '
+  NR == line { $3 = sprintf("%.5f", $3 + 0.1) }
+  NR == 1 || NR == line { print > "blunder.csv" }
+  { print }' book.csv > misbooked.csv
+
+"$PROGRAM" misbooked.csv list.csv --all-runs > report
+grep -qx "Part 1 has runs that don't close, so its verdicts are in doubt." report
+test "$(grep -cE ' (passes|fails|suspect)$' report)" = $((2 * side * (side - 1)))
+test "$(awk '/ suspect$/ { print $1 "," $2 }' report)" = "$(tail -n 1 blunder.csv | cut -d, -f1,2)"
+
+"$PROGRAM" misbooked.csv list.csv --leave-out blunder.csv > report
+test "$(grep -c 'in doubt' report)" = 0
+grep -qx "$((sound + 1)) confirmed, $moved disturbed, 0 unsettled; $((sound + 1)) held fixed" report
