@@ -56,6 +56,7 @@ pub fn assess(survey: Network, rule: readonly fn(Order) -> Factor) -> Report {
 
   // Whatever the rules above say, nobody is shown a verdict that its own figures contradict.
   claim every finding in result.findings { is_borne_out(finding) }
+  claim every finding in result.findings { not finding.is_hanging or finding.verdict == :disturbed }
 
   // It has each run once, with the word that its figures call for.
   claim checking.are_runs_of(result.runs, listed, result.findings.map(finding => finding.part))

@@ -166,7 +166,6 @@ spec fn reports_on_part(
 // What a reader can check from one finding alone.
 spec fn is_borne_out(finding: Finding) -> Bool {
   if finding.is_held and finding.verdict != :confirmed { return false }
-  if finding.is_hanging and finding.verdict != :disturbed { return false }
   :compared(comparison) = finding.grounds else return finding.verdict == :unsettled
   published = finding.published else return false
   adjusted = finding.adjusted else return false

@@ -2,7 +2,7 @@
 
 pub module
 
-part checking_rules
+part checking_proofs, checking_rules
 
 import ./adjustment { Fit }
 import ./loops { Leg, Series }
@@ -43,7 +43,7 @@ internal fn check_runs(listing: Listing, mark_parts: [Size], fits: [Fit]) -> Lis
   closures = closures_of(loops.legs_of(listing.marks.size, listing.runs), fits)
   parts = listing.runs.map(run => mark_parts[run.from])
   worst = worst_by_part(parts, closures)
-  List.filled_by(listing.runs.size, at => CheckedRun {
+  checked = List.filled_by(listing.runs.size, at => CheckedRun {
     from: listing.marks[listing.runs[at].from].name,
     to: listing.marks[listing.runs[at].to].name,
     part: parts[at],
@@ -51,6 +51,9 @@ internal fn check_runs(listing: Listing, mark_parts: [Size], fits: [Fit]) -> Lis
     closure: closures[at],
     outcome: closures[at].map(closure => closure.outcome(worst[parts[at]])) else :unchecked,
   })
+
+  proof the_worst_decide(checked, worst, parts, closures)
+  checked
 }
 
 fn Closure.outcome(self, worst_in_part: Closure) -> Outcome {
@@ -60,15 +63,26 @@ fn Closure.outcome(self, worst_in_part: Closure) -> Outcome {
 
 // The ratios are compared without dividing, so that equal ones tie.
 fn Closure.is_worse_than(self, other: Closure) -> Bool {
+  claim result == has_greater_ratio(self, other)
+
   i128(@misclosure.abs().units) * other.allowance.units
     > i128(other.misclosure.abs().units) * @allowance.units
 }
 
 fn worst_by_part(parts: [Size], closures: [Closure?]) -> Map<Size, Closure> {
+  proved require closures.size == parts.size
+  claim are_worst(result, parts, closures)
+
   var worst = Map<Size, Closure>()
   for at, part in parts {
+    invariant are_worst(worst, parts[..at], closures[..at])
+
     closure = closures[at] else continue
     if worst.get(part) is some(known) and not closure.is_worse_than(known) { continue }
+    if worst.get(part) is some(known) {
+      proof ratios_are_ordered(known, closure)
+    }
+
     worst[part] = closure
   }
 
