@@ -141,7 +141,9 @@ fn cut_off_parts(findings: [Finding]) -> List<Size> {
   }
 
   with_runs = findings.filter(each => mark_counts[each.part] >= 2)
+  prove every finding in with_runs { findings.has(finding) and has_runs(findings, finding.part) }
   if with_runs.all(each => each.part == with_runs[0].part) { return [] }
+  prove is_divided(findings)
   Set.of(findings.filter(each => each.verdict == :confirmed).map(each => each.part)).keys().sorted()
 }
 
