@@ -58,9 +58,5 @@ proof fn the_worst_decide(
         }
       }
     }
-  } by {
-    if run.closure is some(own) and not has_greater_ratio(worst[run.part], own) {
-      ratios_are_ordered(worst[run.part], own)
-    }
   }
 }
