@@ -30,10 +30,10 @@ None.
   other verdicts.
 - Runs are weighted by 1 / (length × the square of the order's standard factor), whatever the
   surveyor's own tolerances are.
-- A run that doesn't close still counts in the adjustment until it's left out, so its error is spread
-  over its loops.
-- A run's ratio is that of its rounded figures, and ratios are compared exactly. A figure that's half
-  way between two micrometres is rounded away from zero.
+- A run that doesn't close still counts in the adjustment until it's left out, so its error is
+  spread over its loops.
+- A run's ratio is that of its rounded figures, and ratios are compared exactly. A figure that comes
+  out half way between two micrometres is rounded away from zero.
 - The table of runs is sorted by from, to, rise, length and order, whatever parts the runs are in.
   With `--all-runs` and no runs, it's just its header.
 - Published heights play no part in choosing a benchmark's tolerance. A short tie counts in the

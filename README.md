@@ -24,8 +24,37 @@ has a confirmed mark:
 
     Part 2 is joined to no other part, so its marks are confirmed only against each other.
 
-The runs are taken as they are, so check loop closures first: a blunder can make a sound mark look
-disturbed, or hide one that has moved.
+## Checking the runs
+A blunder can make a sound mark look disturbed, or hide one that has moved, so every report checks
+its runs. A run's **misclosure** is its rise, less the rise between its marks when all the other
+runs are adjusted without it. Its **allowance** is the root of the sum of those two rises'
+variances. A run's variance is its order's standard factor squared, times its km, whatever your own
+tolerances are.
+
+| Check | The run |
+|-|-|
+| unchecked | is on no loop. Two runs between the same marks make a loop |
+| passes | has a misclosure whose magnitude is at most its allowance |
+| suspect | doesn't pass, and no run in its part has a greater ratio of that magnitude to its allowance |
+| fails | doesn't pass, but another run in its part has a greater ratio |
+
+If there are suspects, the report names their parts and lists them:
+
+    Part 1 has runs that don't close, so its verdicts are in doubt.
+    From    To     Part    Rise m  Length km  Misclosure mm  Allowed mm  Order   Check
+    BRIDGE  DEPOT     1  3.583000   2.400000        +96.896      19.434  second  suspect
+
+Those are the runs to level again. Runs that lie on just the same loops can't be told apart, so they
+get the same word. Leaving out one of them makes the others unchecked, which ends the warning even
+if the blunder is still there. The check itself changes no height or verdict.
+
+A blunder on a spur can't be seen at all. So if leaving out one run would cut a disturbed mark off
+from all its part's confirmed marks, its row reads `disturbed: hangs on an unchecked run`.
+
+**Accuracy.** Both figures are worked out in floating point, with about 30 digits where it matters,
+and are rounded to the nearest micrometre before they're compared. In tests over the whole range of
+lengths, orders and rises, each is within 0.501 µm of its exact value. So a figure that's within a
+nanometre of half way may round either way, and can decide a word that's that close.
 
 ## The command
 Build it, and try the sample:
@@ -44,16 +73,23 @@ Both files are CSV with a header row. Other columns are ignored, and so are empt
 - **The published list** has `name` and `height_m`. It has to list every mark that a run touches, so
   leave the height blank for a mark that has none.
 
-The factors are 4, 8 and 12 mm per √km, unless you set one, as in `--tolerance second=6`. To see
-what a change does, use `--add-runs`, `--retire` or `--new-tolerance`, as often as you like. The
-report is then on the changed network, and ends with the verdicts that changed. No file is written.
+The factors are 4, 8 and 12 mm per √km, unless you set one, as in `--tolerance second=6`. With
+`--all-runs`, the report shows the check of every run, and not just the suspects.
+
+To see what a change does, use `--add-runs`, `--leave-out`, `--retire` or `--new-tolerance`, as
+often as you like. Runs are added, then left out, and then marks are retired. The report is then on
+the changed network, and ends with the verdicts that changed. No file is written.
 
     tmp/benchtie sample/field_book.csv sample/published.csv --add-runs sample/new_runs.csv
     tmp/benchtie sample/field_book.csv sample/published.csv --retire MILL --new-tolerance second=6
 
-It exits with 0 whatever the verdicts are, 1 for a mistake in the data, 2 for a bad option or a file
-that can't be read, and 3 if output was lost. A grid of 14,400 marks takes under a second, and
-one of 100,000 about a minute.
+`--leave-out` takes a file of the field book's form. Each row takes out one run with the same marks,
+rise, length and order, or one that was led the other way with its rise negated. The marks stay. A
+row for which no such run remains is a mistake in the data.
+
+It exits with 0 whatever the verdicts and the checks are, 1 for a mistake in the data, 2 for a bad
+option or a file that can't be read, and 3 if output was lost. A grid of 14,400 marks takes about a
+second, and one of 100,000 about a minute. A change can double that.
 
 ## The library
 Add it to your project with `stet add DIR county/benchtie`, where DIR is this folder.
@@ -75,9 +111,25 @@ test "a looser tolerance clears a mark" {
   after = assess(survey, order => if order == :third { 15 } else { order.standard_factor })
   expect changes.between(before, after).any(change => change.name == "MILL")
 }
+
+test "a misbooked run is found, and left out" {
+  var survey = Network()
+  survey.add_benchmark("COURT", 104.250)
+  survey.add_benchmark("SCHOOL", 108.534)
+  survey.add_run("COURT", "SCHOOL", Observation { rise: 4.285, length: 1.2, order: :first })
+  survey.add_run("SCHOOL", "COURT", Observation { rise: -4.284, length: 1.2, order: :first })
+  survey.add_run("COURT", "SCHOOL", Observation { rise: 4.385, length: 1.2, order: :first })
+
+  for run in assess(survey, tolerance.standard_rule).runs {
+    if run.outcome == :suspect { survey.leave_out(run.from, run.to, run.observation) }
+  }
+
+  expect assess(survey, tolerance.standard_rule).runs.map(run => run.outcome.word)
+    == ["passes", "passes"]
+}
 ```
-`Network.retire` removes a mark, the module `loading` reads the CSV files, and `printing` writes the
-report.
+`Network.retire` removes a mark, the module `checking` has the types of a report's runs, `loading`
+reads the CSV files, and `printing` writes the report.
 
 ## What's proved, and what's tested
 Proved:
@@ -85,7 +137,8 @@ Proved:
   factor × √km.
 - **The network.** Every run joins two different marks that are still there. Adding a benchmark or
   a run adds just that one, as it was given. Retiring a mark removes just that mark and the runs
-  that touch it. A change that's refused, or a file that is, leaves the network as it was.
+  that touch it. Leaving out a run removes just one that matches, and no mark, and is refused only
+  if none does. A change that's refused, or a file that is, leaves the network as it was.
 - **What's adjusted.** The adjustment is given just the network's marks and runs, with each run as
   often as it was added, and it puts each mark in exactly one part.
 - **The report** from `assess` has each benchmark once, in order of name, with its published height.
@@ -101,7 +154,15 @@ Proved:
   - the verdicts are as in the table, and none contradicts its residual. A benchmark is left
     uncompared only for the reason that's given: no height, no run, or no other height in its part;
   - a benchmark is held fixed exactly when it's confirmed and dropping it changes no other verdict.
-    If its part is judged again without its published height, the other verdicts are the same.
+    If its part is judged again without its published height, the other verdicts are the same;
+  - only a disturbed mark is said to hang on an unchecked run.
+- **The check** in that report has each run as often as the network does, and changes none of the
+  above. Whatever figures are worked out:
+  - each run that has figures gets the word that the table gives them, and any other is unchecked;
+  - a part that has a run that doesn't pass has a suspect, and the parts that are picked for the
+    warning are just those with a suspect, in order;
+  - runs that were found to lie on just the same loops have the same figures, but for sign, and the
+    runs with no figures are those that were found to lie on none. Finding the loops is only tested.
 - **The parts that are pointed out** are just those that have a confirmed mark, in order, if two or
   more parts have at least two marks. Otherwise there are none.
 - **The list of changes** has just the benchmarks whose verdict or held flag differs between two
@@ -115,9 +176,16 @@ Only tested:
 - That the parts are the connected ones, and that each shape is the least-squares one, which is
   worked out in floating point. Both are compared with exact solutions, on generated networks of up
   to 16 marks in several parts, and on ones of 200 marks that are built around a known answer.
+- Each run's misclosure and allowance. They're compared with an exact adjustment of the other runs,
+  on generated networks of up to 9 marks, and with a known answer on one of 501 at the limits of
+  length and rise. A blunder planted in a grid of 14,400 marks has to be the only suspect.
+- Which runs are on no loop, which lie on the same loops, and which marks hang on one run. These are
+  compared with leaving runs out and seeing what's still connected, on networks of up to 12 marks.
+- That each part with a suspect gets its warning in the printed report, and its suspects their rows.
 - That the parts with at least two marks are the ones with runs, and that each part that's pointed
   out gets its line in the printed report.
 - That the order and the direction of the runs don't matter.
 - Reading the files, which includes skipping empty rows, the command's options and exit codes, and
-  printing. Generated options are compared with making the same changes in the files.
-- That another project can add the library, and run the example above.
+  printing. Generated options are compared with making the same changes in the files, so leaving out
+  a run is compared with a field book that lacks it.
+- That another project can add the library, and run the examples above.
