@@ -1,7 +1,8 @@
 # Notes
 
 ## Open questions about the spec
-None.
+- Is standard error the right place for the warnings with `--csv`? The CSV has no room for the lines
+  that rules 8 and 11 call for, so they go there, and a saved file doesn't have them.
 
 ## Rules that must always hold
 1. The observations alone fix the shape, by least squares. No published height or tolerance bends it.
@@ -15,14 +16,19 @@ None.
 7. A short tie, which is a run of less than 0.2 km, never changes the tolerance of a benchmark that
    has a run of 0.2 km or more, and never tightens any benchmark's.
 8. Where two or more parts have runs, no mark is confirmed without the line that says that its part
-   is joined to no other.
+   is joined to no other. With `--csv`, that line is on standard error.
 9. Empty rows, wherever they stand, change nothing in a report.
 10. Runs that lie on just the same loops have the same misclosure and allowance, but for sign, so
     none is blamed ahead of the others.
 11. No part has a run that doesn't close without the warning and a suspect. The check itself changes
-    no height, verdict or held mark.
+    no height, verdict or held mark. With `--csv`, the warning and the suspects are on standard error.
 12. Leaving out a run gives the report that a field book without it gives, but for the list of
     changes.
+13. With `--csv`, standard output has the header and one row for each benchmark, and nothing else.
+    A refusal prints no CSV.
+14. Each row of the CSV has the same figures and verdict as that benchmark has in the report.
+15. If no mark was retired, the CSV can be given back as the published list, and gives the report
+    that the original list gives.
 
 ## Other rules
 - To drop a benchmark is to ignore its published height, while its runs still count. The others'
@@ -60,3 +66,8 @@ None.
   out, and so can one whose mark is retired. A file that's given twice to leave out counts twice.
 - If an order's factor is given twice, the last one counts. Gaining or losing "held fixed" is listed
   as a change, but gaining or losing "hangs on an unchecked run" isn't.
+- With `--csv`, standard error gets all that the report has between its counts and its list of
+  changes, which includes the lines about tied sets. That's written first. If it can't be, the
+  command prints no CSV, and exits with 3.
+- In the CSV, a line break in a name is a line feed or a carriage return. A name keeps its control
+  characters, which the report's table replaces.
