@@ -1,4 +1,4 @@
-// Reports as plain text, for a surveyor to read.
+// Reports as plain text for a surveyor to read, or as CSV for a spreadsheet.
 
 pub module
 
@@ -161,32 +161,70 @@ fn row_of(finding: Finding) -> List<Text> {
   [
     finding.name,
     "{finding.part}",
-    height_text(finding.published),
-    height_text(finding.adjusted),
+    height_text(finding.published, absent: "-"),
+    height_text(finding.adjusted, absent: "-"),
     residual,
     allowed,
-    "{finding.verdict.name}{remark(finding)}",
+    verdict_text(finding),
   ]
 }
 
-fn remark(finding: Finding) -> Str {
+fn verdict_text(finding: Finding) -> Text {
+  verdict = finding.verdict.name
+  if finding.is_held { return "{verdict}, held fixed" }
+  if remark(finding) is some(words) { "{verdict}: {words}" } else { verdict }
+}
+
+// The CSV doesn't quote a remark, so none may have a comma.
+fn remark(finding: Finding) -> Str? {
   match finding.grounds {
-    :compared(_) if finding.is_held => ", held fixed"
-    :compared(_) if is_contested(finding) => ": in only some of the largest sets"
-    :compared(_) if finding.is_hanging => ": hangs on an unchecked run"
-    :compared(_) => ""
-    :no_height => ": no published height"
-    :no_run => ": no run touches it"
-    :no_other_height => ": no other height in its part"
+    :compared(_) if is_contested(finding) => "in only some of the largest sets"
+    :compared(_) if finding.is_hanging => "hangs on an unchecked run"
+    :compared(_) => none
+    :no_height => "no published height"
+    :no_run => "no run touches it"
+    :no_other_height => "no other height in its part"
   }
 }
 
-fn height_text(height: Metres?) -> Text {
-  if height is some(metres) { "{metres}" } else { "-" }
+fn height_text(height: Metres?, absent: Str) -> Text {
+  if height is some(metres) { "{metres}" } else { absent }
 }
 
 fn signed(residual: Millimetres) -> Text {
   if residual > 0 { "+{residual}" } else { "{residual}" }
+}
+
+const csv_header = "name,part,height_m,adjusted_m,residual_mm,tolerance_mm,verdict,held,remark\n"
+
+// Returns a header and a row for each benchmark, which `loading` can read as a published list.
+pub fn csv_text(report: Report) -> Text { csv_header + report.findings.map(csv_row).join("") }
+
+fn csv_row(finding: Finding) -> Text {
+  (residual, allowed) = if finding.grounds is :compared(comparison) {
+    ("{comparison.residual}", "{comparison.tolerance}")
+  } else {
+    ("", "")
+  }
+
+  cells: List<Text> = [
+    name_cell(finding.name),
+    "{finding.part}",
+    height_text(finding.published, absent: ""),
+    height_text(finding.adjusted, absent: ""),
+    residual,
+    allowed,
+    finding.verdict.name,
+    if finding.is_held { "yes" } else { "no" },
+    remark(finding) else "",
+  ]
+  "{cells.join(",")}\n"
+}
+
+// A `csv.Writer` would also quote a name that starts with a byte-order mark.
+fn name_cell(name: Str) -> Text {
+  needs_quotes = name.bytes.any(byte => byte is ',' | '"' | '\n' | '\r')
+  if needs_quotes { "\"{name.replace(`"`, `""`)}\"" } else { name }
 }
 
 pub fn changes_text(changed: [Change]) -> Text {

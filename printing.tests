@@ -1,7 +1,9 @@
+import csv
 import ./benchtie { assess }
+import ./loading
 import ./network { Network }
 import ./surveys { level_line, leveled, name_at }
-import ./tolerance { standard_rule }
+import ./tolerance { Height, standard_rule }
 
 test "each unsettled mark says why, and a tie for largest is pointed out" {
   var survey = level_line([10, 10.006, 10.012, none, 1, 2])
@@ -179,4 +181,94 @@ test "no part has a run that doesn't close without the warning and a suspect" (
     expect lines.any(line => line.ends_with("  suspect") and line.words().get(2) == "{part}")
       == is_in_doubt
   }
+}
+
+// The CSV.
+
+test "the CSV has no plus signs, an empty cell for each dash, and each mark's remark" {
+  var survey = level_line([10, 10.006, 10.012, none, 1, -2, none, 3, 4])
+  for name in ["E", "H"] { survey.retire(name) }
+  expect csv_text(assess(survey, standard_rule)) == """
+    name,part,height_m,adjusted_m,residual_mm,tolerance_mm,verdict,held,remark
+    A,1,10.000000,10.003000,-3.000,4.000,unsettled,no,in only some of the largest sets
+    B,1,10.006000,10.003000,3.000,4.000,confirmed,yes,
+    C,1,10.012000,10.003000,9.000,4.000,unsettled,no,in only some of the largest sets
+    D,1,,10.003000,,,unsettled,no,no published height
+    F,2,-2.000000,-2.000000,,,unsettled,no,no other height in its part
+    G,2,,-2.000000,,,unsettled,no,no published height
+    I,3,4.000000,,,,unsettled,no,no run touches it
+
+    """
+}
+
+fn csv_of_lone_mark(name: Str) -> Text {
+  var survey = Network()
+  survey.add_benchmark(name, none)
+  csv_text(assess(survey, standard_rule))
+}
+
+test "a name is quoted if it has a comma, a quote or a line break" {
+  (name, cell) =
+    each(("a,b", `"a,b"`), (`"a"`, `"""a"""`), ("a\nb", "\"a\nb\""), ("a\rb", "\"a\rb\""))
+
+  expect csv_of_lone_mark(name) == "{csv_header}{cell},1,,,,,unsettled,no,no published height\n"
+}
+
+test "any other name is written just as it is" {
+  name =
+    each("BM 7", "-", "+1", "=A1", "007", "a;b", "a\tb", "G\u{1b}", "\u{feff}A", "Église", " A ")
+  expect csv_of_lone_mark(name) == "{csv_header}{name},1,,,,,unsettled,no,no published height\n"
+}
+
+test "each row of the CSV has what the table has" (
+  steps: [Step?; 8],
+  drawn: [(Leveling, Step); 9],
+) {
+  var survey = Network()
+  for at, step in steps {
+    survey.add_benchmark(name_at(at), step.map(count => Metres.units(count * 7000 - 7000)))
+  }
+
+  for (Leveling { from, to, is_short }, step) in drawn {
+    if from == to { continue }
+    observation = leveled(Metres.units(step * 5000), if is_short { 0.1 } else { 1 })
+    survey.add_run(name_at(from), name_at(to), observation)
+  }
+
+  report = assess(survey, standard_rule)
+  var expected = Text(csv_header)
+  for line in report_text(report).lines()[1..=8] {
+    words = line.words().list()
+    figures = words[..6].map(word => if word == "-" { "" } else { word.trim_prefix("+") })
+    held = if line.ends_with(", held fixed") { "yes" } else { "no" }
+    after_colon = line.cut_text(": ").1 else ""
+    verdict = words[6].trim_suffix(",").trim_suffix(":")
+    expected.add("{figures.join(",")},{verdict},{held},{after_colon}\n")
+  }
+
+  expect csv_text(report) == expected
+}
+
+// What a CSV reader or a spreadsheet might take for something other than part of a name.
+const awkward: List<Text> = [",", `"`, "\n", "\r", " ", "\t", "\u{feff}", "\u{0}", "=", "\\", "é"]
+
+type Awkward = Int where 0 <= it < 11
+data Listed { start: List<Awkward>, end: Text, height: Height? }
+
+test "the CSV reads back as the same published list, whatever the names are" (marks: List<Listed>) {
+  var survey = Network()
+  for Listed { start, end, height } in marks {
+    // A published list's names are trimmed, and none is blank or there twice.
+    name = Text((start.map(at => awkward[at]).join("") + end).trim())
+    if name.is_empty() { continue }
+    survey.add_benchmark(name, height) catch :duplicate_mark(_) {}
+  }
+
+  text = csv_text(assess(survey, standard_rule))
+  expect csv.rows(text, ',')[1..].map(row => row[0])
+    == survey.listing().marks.map(mark => mark.name)
+
+  var read_back = Network()
+  loading.add_benchmarks(edit read_back, text)
+  expect read_back.listing() == survey.listing()
 }
