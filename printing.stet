@@ -28,7 +28,20 @@ pub fn report_text(report: Report, all_runs: Bool = false) -> Text {
   counts =
     Verdict.all.map(verdict => "{findings.count(each => each.verdict == verdict)} {verdict.name}")
   held = findings.count(each => each.is_held)
-  var text = "{table}\n{counts.join(", ")}; {held} held fixed\n"
+  text = "{table}\n{counts.join(", ")}; {held} held fixed\n{lines_about_parts(findings)}"
+  section = section_on_runs(report.runs, all_runs)
+  if section.is_empty() { text } else { "{text}\n{section}" }
+}
+
+// Returns what the report says after its counts, which is empty if there's nothing to warn of.
+pub fn warnings_text(report: Report) -> Text {
+  lines = lines_about_parts(report.findings)
+  section = section_on_runs(report.runs, all_runs: false)
+  if lines.is_empty() or section.is_empty() { lines + section } else { "{lines}\n{section}" }
+}
+
+fn lines_about_parts(findings: [Finding]) -> Text {
+  var text = ""
 
   // Another of the largest sets would give other heights, so nobody should build on these unwarned.
   tied_parts = Set.of(findings.filter(is_contested).map(each => each.part))
@@ -45,17 +58,19 @@ pub fn report_text(report: Report, all_runs: Bool = false) -> Text {
     )
   }
 
-  shown = report.runs.filter(run => all_runs or run.outcome == :suspect)
-  if all_runs or not shown.is_empty() {
-    text.add("\n")
-    for part in parts_in_doubt(report.runs) {
-      text.add("Part {part} has runs that don't close, so its verdicts are in doubt.\n")
-    }
+  text
+}
 
-    text.add(table_of_runs(shown))
+fn section_on_runs(runs: [CheckedRun], all_runs: Bool) -> Text {
+  shown = runs.filter(run => all_runs or run.outcome == :suspect)
+  if not all_runs and shown.is_empty() { return "" }
+
+  var text = ""
+  for part in parts_in_doubt(runs) {
+    text.add("Part {part} has runs that don't close, so its verdicts are in doubt.\n")
   }
 
-  text
+  text + table_of_runs(shown)
 }
 
 // Returns the parts that have a suspect, in order.
@@ -198,6 +213,7 @@ fn signed(residual: Millimetres) -> Text {
 const csv_header = "name,part,height_m,adjusted_m,residual_mm,tolerance_mm,verdict,held,remark\n"
 
 // Returns a header and a row for each benchmark, which `loading` can read as a published list.
+// It has no room for warnings, so show `warnings_text` along with it.
 pub fn csv_text(report: Report) -> Text { csv_header + report.findings.map(csv_row).join("") }
 
 fn csv_row(finding: Finding) -> Text {

@@ -156,8 +156,9 @@ test "where several parts have runs, no mark is confirmed without the line for i
   }
 
   // They end the report, and there are no others.
-  text = report_text(report)
-  expect text.ends_with(expected.join("")) and text.count("is joined to") == expected.size
+  for text in [report_text(report), warnings_text(report)] {
+    expect text.ends_with(expected.join("")) and text.count("is joined to") == expected.size
+  }
 }
 
 test "no part has a run that doesn't close without the warning and a suspect" (
@@ -220,22 +221,32 @@ test "any other name is written just as it is" {
   expect csv_of_lone_mark(name) == "{csv_header}{name},1,,,,,unsettled,no,no published height\n"
 }
 
-test "each row of the CSV has what the table has" (
-  steps: [Step?; 8],
-  drawn: [(Leveling, Step); 9],
-) {
+data Drawn { steps: [Step?; 8], runs: [(Leveling, Step); 9] }
+
+fn Drawn.report(self) -> Report {
   var survey = Network()
-  for at, step in steps {
+  for at, step in @steps {
     survey.add_benchmark(name_at(at), step.map(count => Metres.units(count * 7000 - 7000)))
   }
 
-  for (Leveling { from, to, is_short }, step) in drawn {
+  for (Leveling { from, to, is_short }, step) in @runs {
     if from == to { continue }
     observation = leveled(Metres.units(step * 5000), if is_short { 0.1 } else { 1 })
     survey.add_run(name_at(from), name_at(to), observation)
   }
 
-  report = assess(survey, standard_rule)
+  assess(survey, standard_rule)
+}
+
+test "the warnings are all that the report has after its counts" (drawn: Drawn) {
+  report = drawn.report()
+  lines = report_text(report).lines()
+  expect lines[10].ends_with(" held fixed")
+  expect warnings_text(report) == lines[11..].map(line => "{line}\n").join("").trim_prefix("\n")
+}
+
+test "each row of the CSV has what the table has" (drawn: Drawn) {
+  report = drawn.report()
   var expected = Text(csv_header)
   for line in report_text(report).lines()[1..=8] {
     words = line.words().list()
