@@ -1,11 +1,13 @@
 // benchtie [OPTIONS] FIELD_BOOK PUBLISHED_LIST
 //
 // Reads the two files, and prints the report on their benchmarks. If the options ask for changes,
-// it reports on the changed network, and lists the verdicts that differ. It writes no file.
+// it reports on the changed network, and lists the verdicts that differ. With --csv, it prints
+// just the benchmarks, and any warnings go to standard error. It writes no file.
 import benchtie
 import cli
 import io
 import system
+import unix { Stderr }
 import benchtie/changes
 import benchtie/loading { BadInput }
 import benchtie/network { Network }
@@ -19,11 +21,12 @@ data Options {
   published_list: cli.File,           // CSV with the columns name and height_m
   tolerances: List<OrderFactor>,      // mm per √km, in place of first=4, second=8 or third=12
   all_runs: Bool,                     // show the check of every run, and not just the suspects
+  csv: Bool,                          // print just the benchmarks, as CSV; warnings go to stderr
   added_runs: List<cli.File>,         // add the runs of another field book
   left_out: List<cli.File>,           // leave out the runs that a file lists, as a field book does
   retired: List<Text>,                // retire a benchmark, and the runs that touch it
   new_tolerances: List<OrderFactor>,  // change an order's tolerance
-}
+} where not (csv and all_runs), "--csv can't be used with --all-runs"
 
 Options is cli.Cli {
   field_book as "FIELD_BOOK",
@@ -91,6 +94,15 @@ fn run(options: Options) {
   load(options.published_list, text => loading.add_benchmarks(edit survey, text))
   load(options.field_book, text => loading.add_runs(edit survey, text))
 
+  if options.csv {
+    report = assess_changed(survey, options)
+
+    // These come first, so that no verdict goes out without them.
+    print_warnings(printing.warnings_text(report))
+    print_output(printing.csv_text(report))
+    return
+  }
+
   before = benchtie.assess(survey, order => factor_of(order, options.tolerances))
   output = if options.has_changes() {
     after = assess_changed(survey, options)
@@ -99,6 +111,16 @@ fn run(options: Options) {
     printing.report_text(before, options.all_runs)
   }
 
+  print_output(output)
+}
+
+fn print_warnings(warnings: Str) {
+  if not warnings.is_empty() and Stderr.write(warnings) is not :done {
+    fail Failure.write_failed("the output is incomplete: its warnings couldn't be written")
+  }
+}
+
+fn print_output(output: Str) {
   io.with_stdout(printer => printer(output)) catch e {
     fail Failure.write_failed("the output is incomplete: {e.text()}")
   }
