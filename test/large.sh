@@ -2,7 +2,7 @@
 # Runs the built program, $PROGRAM, on more marks than a county has: a square grid, which has far
 # more loops than real leveling does. The runs are up to 0.2 mm out, and every 97th mark is
 # published 5 cm too high. Just those have to be found disturbed. Then one run is misbooked by
-# 0.1 m, and has to be the only suspect.
+# 0.1 m, and has to be the only suspect. The CSV has to say what the report does.
 set -e
 side=${1:-120}
 scratch=$(mktemp -d)
@@ -50,6 +50,12 @@ awk -F, -v OFS=, -v line=$((side * side)) '
 grep -qx "Part 1 has runs that don't close, so its verdicts are in doubt." report
 test "$(grep -cE ' (passes|fails|suspect)$' report)" = $((2 * side * (side - 1)))
 test "$(awk '/ suspect$/ { print $1 "," $2 }' report)" = "$(tail -n 1 blunder.csv | cut -d, -f1,2)"
+
+"$PROGRAM" misbooked.csv list.csv --csv > saved.csv 2> warnings
+awk 'NF == 0 { exit } NR > 1 { gsub(/[+,:]/, ""); print $1, $2, $3, $4, $5, $6, $7 }' report > expected
+awk -F, 'NR > 1 { print $1, $2, $3, $4, $5, $6, $7 }' saved.csv | diff expected -
+test "$(awk '/ suspect$/ { print $1 "," $2 }' warnings)" = "$(tail -n 1 blunder.csv | cut -d, -f1,2)"
+"$PROGRAM" misbooked.csv saved.csv --all-runs | diff report -
 
 "$PROGRAM" misbooked.csv list.csv --leave-out blunder.csv > report
 test "$(grep -c 'in doubt' report)" = 0
