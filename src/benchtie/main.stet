@@ -95,11 +95,7 @@ fn run(options: Options) {
   load(options.field_book, text => loading.add_runs(edit survey, text))
 
   if options.csv {
-    report = assess_changed(survey, options)
-
-    // These come first, so that no verdict goes out without them.
-    print_warnings(printing.warnings_text(report))
-    print_output(printing.csv_text(report))
+    print_csv(assess_changed(survey, options))
     return
   }
 
@@ -114,10 +110,22 @@ fn run(options: Options) {
   print_output(output)
 }
 
-fn print_warnings(warnings: Str) {
+fn print_csv(report: benchtie.Report) {
+  // Standard output gets the library's CSV, and nothing else.
+  claim if succeeds { io.printed() == printing.csv_text(report).bytes }
+
+  // No verdict goes out until the warnings have.
+  claim before print_output(_) {
+    printing.warnings_text(report).is_empty()
+      or Stderr.write(printing.warnings_text(report)) returned :done
+  }
+
+  warnings = printing.warnings_text(report)
   if not warnings.is_empty() and Stderr.write(warnings) is not :done {
     fail Failure.write_failed("the output is incomplete: its warnings couldn't be written")
   }
+
+  print_output(printing.csv_text(report))
 }
 
 fn print_output(output: Str) {
