@@ -91,6 +91,28 @@ It exits with 0 whatever the verdicts and the checks are, 1 for a mistake in the
 option or a file that can't be read, and 3 if output was lost. A grid of 14,400 marks takes about a
 second, and one of 100,000 about a minute. A change can double that.
 
+### For a spreadsheet
+With `--csv`, standard output is just a header and a row for each benchmark, in the table's order:
+
+    tmp/benchtie sample/field_book.csv sample/published.csv --csv > register.csv
+
+    name,part,height_m,adjusted_m,residual_mm,tolerance_mm,verdict,held,remark
+    BRIDGE,1,98.412000,98.415062,-3.062,11.385,confirmed,yes,
+    …
+    TBM1,1,,97.388202,,,unsettled,no,no published height
+
+`height_m` is the published height, so unless a mark was retired, you can give the file back as the
+published list. Figures have no plus sign, and a cell is empty where the table has `-`. With
+changes, the rows are those of the changed network, and the changes aren't listed. `--csv` can't be
+used with `--all-runs`.
+
+**The warnings aren't in the file.** The lines about tied sets, about parts and about runs that don't
+close go to standard error, with the suspects, so read those before you rely on the rows.
+
+A name is quoted if it has a comma, a double quote or a line break, and is otherwise written just as
+it is. A spreadsheet may take `007` for a number or `=A1` for a formula, so import that column as
+text.
+
 ## The library
 Add it to your project with `stet add DIR county/benchtie`, where DIR is this folder.
 ```stet
@@ -129,7 +151,8 @@ test "a misbooked run is found, and left out" {
 }
 ```
 `Network.retire` removes a mark, the module `checking` has the types of a report's runs, `loading`
-reads the CSV files, and `printing` writes the report.
+reads the CSV files, and `printing` writes the report. `printing.csv_text` gives what `--csv` prints,
+and `printing.warnings_text` gives the warnings to show along with it.
 
 ## What's proved, and what's tested
 Proved:
@@ -167,6 +190,8 @@ Proved:
   more parts have at least two marks. Otherwise there are none.
 - **The list of changes** has just the benchmarks whose verdict or held flag differs between two
   reports, or that only one has. Each is there once, in order of name, with both statuses.
+- **Printing a report as CSV** puts just the text of `csv_text` on standard output, and only once any
+  text of `warnings_text` has been written to standard error. What those two hold is only tested.
 
 The proofs cover calls that return, so they don't rule out a panic. Overflow and indexes that the
 compiler couldn't rule out are checked at run time. `assess` is proved for the tolerance rule that
@@ -188,4 +213,7 @@ Only tested:
 - Reading the files, which includes skipping empty rows, the command's options and exit codes, and
   printing. Generated options are compared with making the same changes in the files, so leaving out
   a run is compared with a field book that lacks it.
+- That the CSV has the table's figures and verdicts, that it reads back as the same published list,
+  and that the warnings are all that the report has after its counts. These are tried on generated
+  networks and names, and the first two on the grid of 14,400 marks.
 - That another project can add the library, and run the examples above.
