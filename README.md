@@ -155,47 +155,54 @@ reads the CSV files, and `printing` writes the report. `printing.csv_text` gives
 and `printing.warnings_text` gives the warnings to show along with it.
 
 ## What's proved, and what's tested
+The proofs start from the network in memory, and end at the report that `assess` returns. Reading
+the files, the least-squares arithmetic and the text that's printed are only tested, so a mistake in
+any of those could still give you a wrong verdict.
+
 Proved:
-- **Tolerances.** A run's tolerance is the least whole number of micrometres that's at least
-  factor × √km.
+- **Tolerances.** A run's tolerance is factor × √km, rounded up to a whole micrometre.
 - **The network.** Every run joins two different marks that are still there. Adding a benchmark or
   a run adds just that one, as it was given. Retiring a mark removes just that mark and the runs
   that touch it. Leaving out a run removes just one that matches, and no mark, and is refused only
-  if none does. A change that's refused, or a file that is, leaves the network as it was.
+  if none matches. If a change or a file is refused, the network stays as it was.
 - **What's adjusted.** The adjustment is given just the network's marks and runs, with each run as
   often as it was added, and it puts each mark in exactly one part.
-- **The report** from `assess` has each benchmark once, in order of name, with its published height.
-  Whatever parts and shapes the adjustment finds:
+- **The verdicts.** The report has each benchmark once, in order of name, with its published height.
+  Taking the adjustment's parts and shapes as right:
   - a benchmark that's compared has the tightest tolerance of its runs that aren't short ties, or
     the loosest if they all are. Its residual is its published height less its adjusted one;
   - adding short ties tightens no benchmark's tolerance, and doesn't change that of one that has a
     run of 0.2 km or more;
   - a height is in the agreeing set exactly when its residual is within its tolerance, and no other
     shift of the shape agrees with more heights;
-  - a part's adjusted heights are its shape, shifted as a whole to the middle of the range that the
-    lowest largest set allows, rounded down;
-  - the verdicts are as in the table, and none contradicts its residual. A benchmark is left
-    uncompared only for the reason that's given: no height, no run, or no other height in its part;
-  - a benchmark is held fixed exactly when it's confirmed and dropping it changes no other verdict.
-    If its part is judged again without its published height, the other verdicts are the same;
-  - only a disturbed mark is said to hang on an unchecked run.
-- **The check** in that report has each run as often as the network does, and changes none of the
-  above. Whatever figures are worked out:
-  - each run that has figures gets the word that the table gives them, and any other is unchecked;
-  - a part that has a run that doesn't pass has a suspect, and the parts that are picked for the
-    warning are just those with a suspect, in order;
-  - runs that were found to lie on just the same loops have the same figures, but for sign, and the
-    runs with no figures are those that were found to lie on none. Finding the loops is only tested.
-- **The parts that are pointed out** are just those that have a confirmed mark, in order, if two or
-  more parts have at least two marks. Otherwise there are none.
-- **The list of changes** has just the benchmarks whose verdict or held flag differs between two
-  reports, or that only one has. Each is there once, in order of name, with both statuses.
-- **Printing a report as CSV** puts just the text of `csv_text` on standard output, and only once any
-  text of `warnings_text` has been written to standard error. What those two hold is only tested.
+  - a part's adjusted heights are its shape, shifted as a whole to the middle of the range that its
+    agreeing set allows, rounded down. If several sets tie for largest, the one that gives the lowest
+    heights is used;
+  - confirmed, disturbed and unsettled mean what the first table says, and no verdict contradicts
+    its residual. A benchmark goes uncompared only for the reason that's given: no height, no run, or
+    no other height in its part;
+  - a benchmark is held fixed exactly when it's confirmed, and judging its part again without its
+    published height would change no other verdict;
+  - only a disturbed mark is said to hang on an unchecked run. Which ones do is only tested.
+- **The check of runs** has each run as often as the network does, and changes none of the above.
+  Taking the loops, misclosures and allowances that are found as right:
+  - a run is unchecked exactly when it's on no loop. Any other passes, fails or is a suspect as the
+    table under "Checking the runs" says;
+  - if a part has a run that doesn't pass, it has a suspect;
+  - runs that lie on just the same loops have the same figures, but for sign.
+- **Which parts are picked for two of the warnings.** "Has runs that don't close" is for just the
+  parts with a suspect. "Is joined to no other part" is for just those with a confirmed mark, and
+  only if two or more parts have at least two marks. Both go in order of part.
+- **The list of changes** has just the benchmarks whose verdict, or being held fixed, differs between
+  two reports, or that only one report has. Each is there once, in order of name, with what it was
+  before and after.
+- **The step that prints the CSV,** if it succeeds, has put just the library's `csv_text` on standard
+  output. It's only tested that the rest of the command prints nothing there, and that no row goes
+  out before the warnings.
 
-The proofs cover calls that return, so they don't rule out a panic. Overflow and indexes that the
-compiler couldn't rule out are checked at run time. `assess` is proved for the tolerance rule that
-the command passes it, with any factors, and not for other functions that a caller may pass.
+The proofs don't rule out a crash: overflow and indexes that the compiler couldn't rule out are
+checked as the program runs. The report is proved for the command's tolerances, with any factors,
+but not for a rule function that you pass to `assess` yourself.
 
 Only tested:
 - That the parts are the connected ones, and that each shape is the least-squares one, which is
@@ -206,14 +213,14 @@ Only tested:
   length and rise. A blunder planted in a grid of 14,400 marks has to be the only suspect.
 - Which runs are on no loop, which lie on the same loops, and which marks hang on one run. These are
   compared with leaving runs out and seeing what's still connected, on networks of up to 12 marks.
-- That each part with a suspect gets its warning in the printed report, and its suspects their rows.
-- That the parts with at least two marks are the ones with runs, and that each part that's pointed
-  out gets its line in the printed report.
+- That the warnings are printed for the parts that were picked, with the suspects' rows, and that
+  the parts with at least two marks are the ones with runs. Also, which parts get the warning about
+  tied sets.
 - That the order and the direction of the runs don't matter.
 - Reading the files, which includes skipping empty rows, the command's options and exit codes, and
   printing. Generated options are compared with making the same changes in the files, so leaving out
   a run is compared with a field book that lacks it.
 - That the CSV has the table's figures and verdicts, that it reads back as the same published list,
-  and that the warnings are all that the report has after its counts. These are tried on generated
-  networks and names, and the first two on the grid of 14,400 marks.
+  and that `--csv` leaves out none of the report's warnings. These are tried on generated networks
+  and names, and the first two on the grid of 14,400 marks.
 - That another project can add the library, and run the examples above.
