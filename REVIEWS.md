@@ -63,3 +63,51 @@ second-order and 1 km long, unless it says otherwise.
 10. **The library takes names that the files can't hold.** `add_benchmark` takes `""`, or `" A"`
     beside `"A"`, but the published list refuses a blank name and trims the others. So such a
     network's `csv_text` can't be loaded back.
+
+## 2027-01-07, a second review, of 4996eaa
+**No bug found.** This one looked where the first didn't, and its ten cases still stand.
+
+### What was tried
+- 2,000 networks of 15 to 70 marks, against an independent model with 90 digits: wheels, ladders,
+  double-run lines, loops on loops and dense ones, with blunders and lengths from 1 mm to 40,000 km.
+  Every run's figures and word matched. So did every mark's row, with "held fixed" found by dropping
+  each height in turn. In 22 networks a height lay at half a micrometre, so only runs were compared.
+- Wheels, ladders and triangulated grids of 20,000 marks, a county of 67,320 in double-run sections,
+  100,000 runs between one pair, 10,000 `--retire`s and 1,000 `--add-runs`. The slowest took 9 s.
+- Numbers with exponents or very many digits, 16,384 columns, a million empty rows, and 1,500 lists
+  of names with control characters, invisible ones and line breaks, each given back as its own CSV.
+- Output to a pipe that stalls for 35 s, a non-blocking one and a full disk. Options in other forms,
+  and odd file names.
+- The library: 300,000 rounds of adding, leaving out and retiring in one network, a copy that's kept
+  while the original changes, and a rule of the caller's own, which the proofs don't cover.
+
+### For the owner to decide
+These follow the rules too, but could hurt a user. Worst first. Runs are second-order and 1 km long,
+unless it says otherwise.
+
+11. **Leveling a new mark can make a sound one disturbed.** Add TBM2 to the sample's list with no
+    height, and add the run `DEPOT,TBM2,0.5,0.5,second`. That spur says nothing about DEPOT's height,
+    but it cuts DEPOT's tolerance from 10.120 to 5.657 mm, and DEPOT goes from held fixed to
+    disturbed. It's the harm that the rule on short ties stops, but only below 0.2 km. Should a run
+    count toward a tolerance if it leads to no other published height?
+12. **Lengths in metres clear a mark that has moved.** Book the sample's lengths as 1200, 2100 and so
+    on. MILL, which is 44 mm out, is held fixed, and there's no warning. One such slip also hides a
+    blunder: `DEPOT,BRIDGE,-3.5830,2400,second` is 100 mm out, and brings no suspect. Should a run of
+    hundreds of kilometres get a warning?
+13. **A mark can be twice its tolerance out and be held fixed, and it moves every adjusted height.**
+    A, B, C and D are a loop that closes, with rises of 1, 1, 1 and -3 m, and are published at 10,
+    11, 12 and 13.016 m. All four are held fixed with 8 mm allowed, and the three that agree exactly
+    are adjusted up by 8 mm. So dropping D, though it's held fixed, moves every `adjusted_m` by 8 mm.
+    SPEC.md says once that dropping changes "no other verdict", and twice that it changes "nothing".
+14. **An error that passes the check of runs can disturb a sound mark.** Publish D at 13 m in that
+    loop, make D to A 25 km long, and misbook A to B as 1.03. Every run passes, with 42 mm allowed,
+    and A is plain `disturbed`, at 28 mm against 8. The check doesn't follow `--tolerance` either.
+    With `second=2` and runs of 1 km, the loop passes when it's 15 mm out, and no mark is confirmed.
+15. **Two marks that agree by chance condemn all the rest.** Publish the loop of case 13 at 10, 11.1,
+    12.2 and 13.21 m, as if the ground had tilted. C and D are confirmed, A and B are disturbed, and
+    the only hint is that none is held fixed. Should a set that's no majority get a warning?
+16. **A decimal comma can pass for a column.** In the sample's list, `SCHOOL,108,534` with no campaign
+    has the right number of cells. It's read as 108 m, and SCHOOL is disturbed.
+17. **A no-break space gives a baffling refusal.** Put one after MILL in the sample's list, as pasting
+    from a web page can. The field book is blamed, with `there's no benchmark named "MILL"`, though
+    the list seems to have it.
