@@ -1,5 +1,5 @@
 import ./network { ListedMark, ListedRun, Listing }
-import ./surveys { level_line, leveled }
+import ./surveys { level_line, leveled, white_space }
 
 const run_header = "from,to,rise_m,length_km,order\n"
 
@@ -203,6 +203,33 @@ test "among empty rows, one with anything in it is refused at its true line" (
 
 test "a file of only empty rows is refused as an empty file is" (empty_rows: List<EmptyRow>) {
   expect listed_problem(file_among(empty_rows, [])) == listed_problem("")
+}
+
+fn file_padded_with(space: Char, rows: [List<Text>]) -> Text {
+  rows.map(row => row.map(cell => quoted("{space}{cell}{space}")).join(",")).join("\n")
+}
+
+test "any white space is trimmed from headings and cells, and kept inside a name" {
+  space = each(white_space.char_list())
+  name = "BM{space}1"
+  var survey = Network()
+  add_benchmarks(edit survey, file_padded_with(space, [
+    ["name", "height_m"],
+    [""],
+    [name, "1.5"],
+    ["BM1", ""],
+  ]))
+  add_runs(edit survey, file_padded_with(space, [
+    ["from", "to", "rise_m", "length_km", "order"],
+    [name, "BM1", "0.25", "2", "third"],
+    ["", ""],
+  ]))
+
+  var expected = Network()
+  expected.add_benchmark(name, 1.5)
+  expected.add_benchmark("BM1", none)
+  expected.add_run(name, "BM1", leveled(0.25, 2, :third))
+  expect survey.listing() == expected.listing()
 }
 
 test "a file of runs to leave out is read as a field book is, and the marks stay" {

@@ -221,6 +221,17 @@ test "a row with anything in it is checked, and has its true line number" with s
   })
 }
 
+test "a no-break space is trimmed as any space is" with scenarios {
+  list = sample_list
+    .replace("MILL,95.1670", "MILL\u{a0},95.1670\u{202f}")
+    .replace("name", "\u{3000}name")
+  with_tool(() => {
+    expect run_on(sample_book, "{list}\u{a0}\n") == CommandResult { stdout: sample_report }
+    expect run_on(sample_book, "{sample_list}MILL\u{a0},95,\n")
+      == refusal(1, `list:9: there's already a benchmark named "MILL"`)
+  })
+}
+
 // Checking the runs.
 
 test "every run of the sample passes, whatever the tolerances are" with scenarios {
