@@ -60,8 +60,10 @@
   to have as many cells as the header, and is checked even if all it has is in an ignored column.
   Messages count empty rows in their line numbers. A file with no other rows is refused at line 1.
 - A stray quote (`3" disk`) or text that isn't UTF-8 gets a file refused, even in an ignored column.
-- Names are trimmed of spaces in the files, and then compared exactly, so `a` isn't `A`. A name
-  can't be listed twice, and a run can't end where it starts. A repeated run counts each time.
+- Headings and cells are trimmed of all that Unicode calls white space, such as a no-break space. A
+  zero-width space isn't among those.
+- Once they're trimmed, names are compared exactly, so `a` isn't `A`. A name can't be listed twice,
+  and a run can't end where it starts. A repeated run counts each time.
 - The command adds runs, then leaves runs out, and then retires marks. So an added run can be left
   out, and so can one whose mark is retired. A file that's given twice to leave out counts twice.
 - If an order's factor is given twice, the last one counts. Gaining or losing "held fixed" is listed

@@ -68,6 +68,7 @@ Build it, and try the sample:
     MILL          1    95.167000   95.126643      +40.357        14.199  disturbed
 
 Both files are CSV with a header row. Other columns are ignored, and so are empty rows such as `,,`.
+Cells are trimmed of white space, including no-break spaces.
 - **The field book** has `from`, `to`, `rise_m` (the height of `to` less that of `from`),
   `length_km` and `order` (first, second or third).
 - **The published list** has `name` and `height_m`. It has to list every mark that a run touches, so

@@ -3,6 +3,7 @@
 pub module
 
 import csv
+import unicode
 import ./network { Network, Observation, Refusal }
 import ./tolerance { Height, Kilometres, Length, Metres, Order }
 
@@ -73,7 +74,7 @@ fn rows_of(text: Str, columns: [Str]) -> List<Row> {
     // A named reader would refuse a repeated name even in the columns that are ignored.
     var reader = csv.reader(text, ',')
     has_header = next_filled_row(edit reader)
-    header = if has_header { reader.row.map(name => name.trim().lower_ascii()) } else { [] }
+    header = if has_header { reader.row.map(name => unicode.trim(name).lower_ascii()) } else { [] }
     header_line = if has_header { reader.line } else { 1 }
     positions = columns.map(column => position_of(header_line, header, column))
     while next_filled_row(edit reader) {
@@ -82,7 +83,8 @@ fn rows_of(text: Str, columns: [Str]) -> List<Row> {
         fail csv.ParseError { line: reader.line, kind: :wrong_cell_count }
       }
 
-      rows.push(Row { line: reader.line, cells: positions.map(at => Text(reader.row[at].trim())) })
+      cells = positions.map(at => Text(unicode.trim(reader.row[at])))
+      rows.push(Row { line: reader.line, cells })
     }
   } catch csv.ParseError(e) {
     fail BadInput { line: e.line, problem: "{e.kind.message()}" }
@@ -95,7 +97,7 @@ fn rows_of(text: Str, columns: [Str]) -> List<Row> {
 // writes a cleared row as just its commas.
 fn next_filled_row(edit reader: csv.Reader) -> Bool {
   while reader.next() {
-    if reader.row.any(cell => not cell.trim().is_empty()) { return true }
+    if reader.row.any(cell => not unicode.trim(cell).is_empty()) { return true }
   }
 
   false

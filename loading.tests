@@ -153,9 +153,9 @@ test "a column that's read is refused if it's there twice" {
 }
 
 // Every way to write a cell that's empty once it's trimmed.
-const empty_cells: List<Text> = ["", "  ", "\t", `""`, `" "`, "\"\r\n\""]
+const empty_cells: List<Text> = ["", "  ", "\t", `""`, `" "`, "\"\r\n\"", "\u{a0}"]
 
-type EmptyCell = Int where 0 <= it < 6
+type EmptyCell = Int where 0 <= it < 7
 data EmptyRow { position: u8, cells: List<EmptyCell>, ending: csv.LineEnding }
 
 fn file_among(empty_rows: [EmptyRow], rows: [Str]) -> Text {

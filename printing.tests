@@ -1,4 +1,5 @@
 import csv
+import unicode
 import ./benchtie { assess }
 import ./loading
 import ./network { Network }
@@ -270,7 +271,7 @@ test "the CSV reads back as the same published list, whatever the names are" (ma
   var survey = Network()
   for Listed { start, end, height } in marks {
     // A published list's names are trimmed, and none is blank or there twice.
-    name = Text((start.map(at => awkward[at]).join("") + end).trim())
+    name = Text(unicode.trim(start.map(at => awkward[at]).join("") + end))
     if name.is_empty() { continue }
     survey.add_benchmark(name, height) catch :duplicate_mark(_) {}
   }
