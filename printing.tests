@@ -261,6 +261,19 @@ test "each row of the CSV has what the table has" (drawn: Drawn) {
   expect csv_text(report) == expected
 }
 
+test "a name that a file couldn't hold is refused, and the others come back from the CSV" {
+  var survey = level_line([10])
+  for name in ["", " ", " A", "B\n", "B\u{a0}"] {
+    expect survey.add_benchmark(name, 11) fails _
+    expect survey.listing() == level_line([10]).listing()
+  }
+
+  for name in ["BM 1", "BM\u{a0}1"] { survey.add_benchmark(name, 11) }
+  var read_back = Network()
+  loading.add_benchmarks(edit read_back, csv_text(assess(survey, standard_rule)))
+  expect read_back.listing().marks.map(mark => mark.name) == ["A", "BM 1", "BM\u{a0}1"]
+}
+
 // What a CSV reader or a spreadsheet might take for something other than part of a name.
 const awkward: List<Text> = [",", `"`, "\n", "\r", " ", "\t", "\u{feff}", "\u{0}", "=", "\\", "é"]
 
