@@ -3,6 +3,7 @@
 pub module
 
 import idmap { Groups, Id, IdMap, NamedIdMap }
+import unicode
 import ./tolerance { Height, Length, Order }
 
 // A new mark, or a junction of runs, has no published height.
@@ -26,6 +27,14 @@ pub type Network {
       @starts.owner_of(run) is some(start) and @ends.owner_of(run) is some(end) and start != end
     }
   }
+
+  // Every mark can be named in a file.
+  claim every name: Text {
+    if @marks.find(name) is not none { can_be_in_a_file(name) }
+  }
+
+// The files' cells are trimmed as they're read, and an empty one names nothing.
+fn can_be_in_a_file(name: Str) -> Bool { not name.is_empty() and unicode.trim(name) == name }
 
 // Why a change was refused. Each case holds the names that are at fault.
 pub type Refusal =

@@ -1,5 +1,4 @@
 import csv
-import unicode
 import ./benchtie { assess }
 import ./loading
 import ./network { Network }
@@ -275,18 +274,35 @@ test "a name that a file couldn't hold is refused, and the others come back from
 }
 
 // What a CSV reader or a spreadsheet might take for something other than part of a name.
-const awkward: List<Text> = [",", `"`, "\n", "\r", " ", "\t", "\u{feff}", "\u{0}", "=", "\\", "é"]
+const awkward: List<Text> = [
+  ",",
+  `"`,
+  "\n",
+  "\r",
+  " ",
+  "\t",
+  "\u{feff}",
+  "\u{0}",
+  "=",
+  "\\",
+  "é",
+  "\u{a0}",
+  "\u{200b}",
+]
 
-type Awkward = Int where 0 <= it < 11
-data Listed { start: List<Awkward>, end: Text, height: Height? }
+type Awkward = Int where 0 <= it < 13
+data Listed { start: List<Awkward>, middle: Text, end: List<Awkward>, height: Height? }
+
+fn spelled(characters: [Awkward]) -> Text { characters.map(at => awkward[at]).join("") }
 
 test "the CSV reads back as the same published list, whatever the names are" (marks: List<Listed>) {
   var survey = Network()
-  for Listed { start, end, height } in marks {
-    // A published list's names are trimmed, and none is blank or there twice.
-    name = Text(unicode.trim(start.map(at => awkward[at]).join("") + end))
-    if name.is_empty() { continue }
-    survey.add_benchmark(name, height) catch :duplicate_mark(_) {}
+  for Listed { start, middle, end, height } in marks {
+    // Whichever names the library accepts have to come back.
+    name = spelled(start) + middle + spelled(end)
+    for spelling in [name, "x{name}x"] {
+      survey.add_benchmark(spelling, height) catch _ {}
+    }
   }
 
   text = csv_text(assess(survey, standard_rule))
