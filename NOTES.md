@@ -29,6 +29,8 @@
 14. Each row of the CSV has the same figures and verdict as that benchmark has in the report.
 15. If no mark was retired, the CSV can be given back as the published list, and gives the report
     that the original list gives.
+16. Any name that the library accepts comes back unchanged when its CSV is given as the published
+    list. So it refuses one that's empty, or that begins or ends with white space.
 
 ## Other rules
 - To drop a benchmark is to ignore its published height, while its runs still count. The others'

@@ -151,6 +151,9 @@ test "a misbooked run is found, and left out" {
     == ["passes", "passes"]
 }
 ```
+`add_benchmark` refuses a name that's blank, or that begins or ends with white space, since no file
+could hold it.
+
 `Network.retire` removes a mark, the module `checking` has the types of a report's runs, `loading`
 reads the CSV files, and `printing` writes the report. `printing.csv_text` gives what `--csv` prints,
 and `printing.warnings_text` gives the warnings to show along with it.
@@ -165,7 +168,8 @@ Proved:
 - **The network.** Every run joins two different marks that are still there. Adding a benchmark or
   a run adds just that one, as it was given. Retiring a mark removes just that mark and the runs
   that touch it. Leaving out a run removes just one that matches, and no mark, and is refused only
-  if none matches. If a change or a file is refused, the network stays as it was.
+  if none matches. No mark has a name that's empty, or that trimming would change. If a change or a
+  file is refused, the network stays as it was.
 - **What's adjusted.** The adjustment is given just the network's marks and runs, with each run as
   often as it was added, and it puts each mark in exactly one part.
 - **The verdicts.** The report has each benchmark once, in order of name, with its published height.

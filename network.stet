@@ -38,6 +38,7 @@ fn can_be_in_a_file(name: Str) -> Bool { not name.is_empty() and unicode.trim(na
 
 // Why a change was refused. Each case holds the names that are at fault.
 pub type Refusal =
+  | bad_name(Text)
   | duplicate_mark(Text)
   | unknown_mark(Text)
   | same_ends(Text)
@@ -45,6 +46,7 @@ pub type Refusal =
 
 pub fn Refusal.message(self) -> Text {
   match self {
+    :bad_name(name) => "the name \"{name}\" is blank, or begins or ends with white space"
     :duplicate_mark(name) => "there's already a benchmark named \"{name}\""
     :unknown_mark(name) => "there's no benchmark named \"{name}\""
     :same_ends(name) => "a run can't start and end at \"{name}\""
@@ -110,12 +112,13 @@ pub fn Network.new() -> Network {
 }
 
 pub fn Network.add_benchmark(edit self, name: Str, published: Height?) fails Refusal {
-  claim fails == ((old @marks).find(name) is not none)
+  claim fails == (not can_be_in_a_file(name) or (old @marks).find(name) is not none)
   claim if fails { identical(self, old self) }
   claim if succeeds { @benchmark(name) == Benchmark { published } }
   claim @keeps_other_marks(old self, name)
   claim identical(self, Network { ..old self, marks: @marks })
 
+  if not can_be_in_a_file(name) { fail Refusal.bad_name(name) }
   _ = @marks.add(name, Benchmark { published }) else fail Refusal.duplicate_mark(name)
 }
 

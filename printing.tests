@@ -216,8 +216,19 @@ test "a name is quoted if it has a comma, a quote or a line break" {
 }
 
 test "any other name is written just as it is" {
-  name =
-    each("BM 7", "-", "+1", "=A1", "007", "a;b", "a\tb", "G\u{1b}", "\u{feff}A", "Église", " A ")
+  name = each(
+    "BM 7",
+    "-",
+    "+1",
+    "=A1",
+    "007",
+    "a;b",
+    "a\tb",
+    "G\u{1b}",
+    "\u{feff}A",
+    "Église",
+    "\u{200b}",
+  )
   expect csv_of_lone_mark(name) == "{csv_header}{name},1,,,,,unsettled,no,no published height\n"
 }
 
@@ -263,7 +274,7 @@ test "each row of the CSV has what the table has" (drawn: Drawn) {
 test "a name that a file couldn't hold is refused, and the others come back from the CSV" {
   var survey = level_line([10])
   for name in ["", " ", " A", "B\n", "B\u{a0}"] {
-    expect survey.add_benchmark(name, 11) fails _
+    expect survey.add_benchmark(name, 11) fails :bad_name(_)
     expect survey.listing() == level_line([10]).listing()
   }
 
