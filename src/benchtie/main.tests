@@ -232,6 +232,62 @@ test "a no-break space is trimmed as any space is" with scenarios {
   })
 }
 
+// Ditto marks.
+
+const loop_list = "name,height_m\nA,10\nB,11\nC,12\n"
+
+// Returns a loop whose last run is 100 mm out, with these notes just as they're typed.
+fn noted_book(first: Str, second: Str, third: Str) -> Text {
+  """
+    from,to,rise_m,length_km,order,note
+    A,B,1,1,second,{first}
+    B,C,1,1,second,{second}
+    C,A,-2.1,1,second,{third}
+
+    """
+}
+
+fn ditto_refusal(place: Str) -> CommandResult {
+  refusal(
+    1,
+    "{place}: a ditto mark (\") seems to join this row to the next, so write out what it stands for",
+  )
+}
+
+test "two ditto marks get a field book refused, however it's given" with scenarios {
+  book = noted_book("windy", `"`, `"`)
+  notes_first = "note,{run_header}windy,A,B,1,1,second\n\",B,C,1,1,second\n\",C,A,-2.1,1,second\n"
+  with_tool(() => {
+    for typed in [book, book.replace("\n", "\r\n"), noted_book("windy", `" `, `"`), notes_first] {
+      expect run_on(typed, loop_list) == ditto_refusal("book:3")
+      expect run_command("book list --csv") == ditto_refusal("book:3")
+
+      write_file("more", typed)
+      for option in ["--add-runs", "--leave-out"] {
+        expect run_on(noted_book("", "", ""), loop_list, "{option} more") == ditto_refusal("more:3")
+      }
+    }
+  })
+}
+
+test "two ditto marks get a published list refused" with scenarios {
+  list = sample_list.replace("104.2500,1988", `104.2500,"`).replace("101.9090,1958", `101.9090,"`)
+  with_tool(() => { expect run_on(sample_book, list) == ditto_refusal("list:4") })
+}
+
+test "other notes of several lines are read" with scenarios {
+  book = noted_book("\"windy, wet\nnew staff, old level\"", "\"\n\"", "")
+  with_tool(() => {
+    outcome = run_on(book, loop_list)
+    expect outcome.stdout.contains("\n0 confirmed, 0 disturbed, 3 unsettled; 0 held fixed\n")
+    expect checks_in(outcome) == [
+      "A B -100.000 13.856 suspect",
+      "A C +100.000 13.856 suspect",
+      "B C -100.000 13.856 suspect",
+    ]
+  })
+}
+
 // Checking the runs.
 
 test "every run of the sample passes, whatever the tolerances are" with scenarios {
