@@ -143,6 +143,52 @@ test "other columns change nothing, wherever they are and whatever they hold" (
   expect loaded_with(others) == loaded_with([])
 }
 
+// A note as it might be typed by hand.
+table Note      | typed: Str {
+  word          | "windy"
+  left_empty    | ""
+  several_lines | "\"windy, wet\nnew staff\""
+  ditto         | `"`
+  spaced_ditto  | "\" \u{a0}"
+}
+
+data NoteColumn { position: u8, notes: [Note; 3] }
+type NoteColumns = List<NoteColumn> where it.size <= 6
+
+fn typed_file(columns: [NoteColumn], ending: csv.LineEnding, take rows: List<List<Text>>) -> Text {
+  for NoteColumn { position, notes } in columns {
+    for at, edit row in rows {
+      row.insert(Int(position) % (row.size + 1), if at == 0 { "note" } else { notes[at - 1].typed })
+    }
+  }
+
+  rows.map(row => row.join(",") + ending.text()).join("")
+}
+
+test "a file is refused if it has a ditto mark, and otherwise loses no row" (
+  columns: NoteColumns,
+  ending: csv.LineEnding,
+) {
+  list = typed_file(columns, ending, [["name", "height_m"], ["X", "1"], ["Y", ""], ["Z", "3"]])
+  book = typed_file(columns, ending, [
+    ["from", "to", "rise_m", "length_km", "order"],
+    ["A", "B", "1", "1", "first"],
+    ["B", "A", "2", "1", "first"],
+    ["A", "B", "3", "1", "first"],
+  ])
+
+  var survey = level_line([1, 2])
+  if columns.any(column => column.notes.any(note => note is :ditto | :spaced_ditto)) {
+    expect add_benchmarks(edit survey, list) fails _
+    expect add_runs(edit survey, book) fails _
+    expect survey.listing() == level_line([1, 2]).listing()
+  } else {
+    add_benchmarks(edit survey, list)
+    add_runs(edit survey, book)
+    expect survey.listing().marks.size == 5 and survey.listing().runs.size == 4
+  }
+}
+
 test "a column that's read is refused if it's there twice" {
   column = each("from", "to", "rise_m", "length_km", "order")
   var survey = level_line([1, 2])
