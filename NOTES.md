@@ -31,6 +31,8 @@
     that the original list gives.
 16. Any name that the library accepts comes back unchanged when its CSV is given as the published
     list. So it refuses one that's empty, or that begins or ends with white space.
+17. A ditto mark in an ignored column always gets its file refused. That's a cell below the header
+    that's typed as a lone `"`.
 
 ## Other rules
 - To drop a benchmark is to ignore its published height, while its runs still count. The others'
@@ -62,6 +64,9 @@
   to have as many cells as the header, and is checked even if all it has is in an ignored column.
   Messages count empty rows in their line numbers. A file with no other rows is refused at line 1.
 - A stray quote (`3" disk`) or text that isn't UTF-8 gets a file refused, even in an ignored column.
+- In the rule on ditto marks, a line break is a line feed or a carriage return, and any other white
+  space is a space. The rule covers an ignored column's heading too. A quote that's properly escaped
+  (`""""`), as a spreadsheet writes it, loses no row, and is read as any note is.
 - Headings and cells are trimmed of all that Unicode calls white space, such as a no-break space. A
   zero-width space isn't among those.
 - Once they're trimmed, names are compared exactly, so `a` isn't `A`. A name can't be listed twice,

@@ -76,8 +76,12 @@ fn rows_of(text: Str, columns: [Str]) -> List<Row> {
     has_header = next_filled_row(edit reader)
     header = if has_header { reader.row.map(name => unicode.trim(name).lower_ascii()) } else { [] }
     header_line = if has_header { reader.line } else { 1 }
+    is_ignored = header.map(name => not columns.has(name))
+    if has_header { refuse_dittos(reader, is_ignored) }
     positions = columns.map(column => position_of(header_line, header, column))
     while next_filled_row(edit reader) {
+      refuse_dittos(reader, is_ignored)
+
       // A stray or a missing comma would move the later cells into the wrong columns.
       if reader.row.size != header.size {
         fail csv.ParseError { line: reader.line, kind: :wrong_cell_count }
@@ -102,6 +106,29 @@ fn next_filled_row(edit reader: csv.Reader) -> Bool {
 
   false
 }
+
+// A ditto mark opens a quoted cell, and the next one closes it. That's valid CSV, but the cell
+// swallows the rows between them.
+fn refuse_dittos(reader: csv.Reader, is_ignored: [Bool]) fails BadInput {
+  for at, cell in reader.row {
+    if is_ignored.get(at) == true and follows_ditto(cell) and spans_rows(cell) {
+      fail BadInput {
+        line: reader.line,
+        problem: "a ditto mark (\") seems to join this row to the next, so write out what it stands for",
+      }
+    }
+  }
+}
+
+// True if a cell begins as the text after a ditto mark does, with the end of a cell or of a row.
+fn follows_ditto(cell: Str) -> Bool {
+  (spaces, rest) = unicode.split_prefix_where(cell, c => c.is_space())
+  has_line_break(spaces) or rest.starts_with(",")
+}
+
+fn spans_rows(text: Str) -> Bool { text.has(',') and has_line_break(text) }
+
+fn has_line_break(text: Str) -> Bool { text.has('\n') or text.has('\r') }
 
 fn position_of(line: Size, header: [Text], column: Str) -> Size {
   if header.count(name => name == column) > 1 {

@@ -137,10 +137,42 @@ fn loaded_with(others: [OtherColumn]) -> Listing {
   survey.listing()
 }
 
-test "other columns change nothing, wherever they are and whatever they hold" (
+// True if a cell has a line break, and begins with one or with a comma, spaces aside.
+fn could_come_from_dittos(cell: Str) -> Bool {
+  breaks = ['\n', '\r']
+  shown = cell.char_list().filter(c => breaks.has(c) or not white_space.char_list().has(c))
+  shown.any(c => breaks.has(c)) and (shown[0] == ',' or breaks.has(shown[0]))
+}
+
+test "other columns change nothing, wherever they are and whatever they hold, dittos aside" (
   others: List<OtherColumn>,
 ) {
-  expect loaded_with(others) == loaded_with([])
+  expect loaded_with(others.filter(other => not could_come_from_dittos(other.cell)))
+    == loaded_with([])
+}
+
+const ditto_problem =
+  "a ditto mark (\") seems to join this row to the next, so write out what it stands for"
+
+test "a note is taken for dittos just if it has a comma and a line break, and begins with one" {
+  characters = ["", ",", "\n", "\r", " ", "\u{2028}", "x", `"`]
+  note = "{each(characters)}{each(characters)}{each(characters)}"
+  is_ditto = could_come_from_dittos(note) and note.has(',')
+  for (text, line) in [
+    ("name,height_m,note\n\n\"A\n1\",1,\nB,2,{quoted(note)}\n", 5),
+    ("\n{quoted(note)},name,height_m\n,A,1\n", 2),
+  ] {
+    expect listed_problem(text) == if is_ditto { "{line}: {ditto_problem}" } else { "accepted" }
+  }
+}
+
+test "dittos are blamed even if they leave too few cells, or no header" {
+  expect listed_problem("name,height_m,by,note\nA,1,\",x\nB,2,y,\"\n") == "2: {ditto_problem}"
+  expect listed_problem("\",name,height_m\n\",A,1\n") == "1: {ditto_problem}"
+}
+
+test "a name isn't taken for dittos" {
+  expect listed_problem("note,name,height_m\nx,\",A\nB\",1\n") == "accepted"
 }
 
 // A note as it might be typed by hand.
