@@ -171,6 +171,24 @@ test "dittos are blamed even if they leave too few cells, or no header" {
   expect listed_problem("\",name,height_m\n\",A,1\n") == "1: {ditto_problem}"
 }
 
+test "dittos are refused even if two on one line have moved the others out of their columns" {
+  // The joined rows land in the name.
+  expect listed_problem("by,on,name,note,height_m\n\",\",A,\",1\n\",\",B,\",2\n")
+    == "2: {ditto_problem}"
+
+  // One cell gets the line break, and another gets the second row.
+  expect listed_problem("a,b,name,height_m,c,d,e\nx,x,A,1,\",\",\"\n\",\",B,2,x,x,\"\n")
+    == "2: {ditto_problem}"
+}
+
+test "a comma in one note and a line break in another aren't taken for dittos" {
+  (comma, line_break) = (each(",", ",x", "x,"), each("\n", "\nx", "x,\ny"))
+  for notes in [[comma, line_break], [line_break, comma]] {
+    expect listed_problem("name,height_m,a,b\nA,1,{notes.map(note => quoted(note)).join(",")}\n")
+      == "accepted"
+  }
+}
+
 test "a name isn't taken for dittos" {
   expect listed_problem("note,name,height_m\nx,\",A\nB\",1\n") == "accepted"
 }
