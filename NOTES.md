@@ -67,6 +67,9 @@
 - In the rule on ditto marks, a line break is a line feed or a carriage return, and any other white
   space is a space. The rule covers an ignored column's heading too. A quote that's properly escaped
   (`""""`), as a spreadsheet writes it, loses no row, and is read as any note is.
+- Two dittos on one line make an ignored cell that begins and ends with a comma, and move the cells
+  after it. So a row with such a cell is also refused if its later cells that begin with a comma or
+  a line break, in whatever columns, have both between them. Rule 17 needs this.
 - Headings and cells are trimmed of all that Unicode calls white space, such as a no-break space. A
   zero-width space isn't among those.
 - Once they're trimmed, names are compared exactly, so `a` isn't `A`. A name can't be listed twice,

@@ -76,8 +76,9 @@ Cells are trimmed of white space, including no-break spaces.
 
 Don't type `"` for "ditto". In CSV, two of those make one cell of all that's between them, which
 loses rows. So a file is refused if a cell of an ignored column has both a comma and a line break,
-and begins with one of them, spaces aside. Other notes of several lines are fine. But other pairs of
-stray quotes can still join rows unnoticed, such as `"windy` in one row and `"` in the next.
+and begins with one of them, spaces aside, or if two dittos on one line seem to have moved such a
+cell. Other notes of several lines are fine. But other pairs of stray quotes can still join rows
+unnoticed, such as `"windy` in one row and `"` in the next.
 
 The factors are 4, 8 and 12 mm per √km, unless you set one, as in `--tolerance second=6`. With
 `--all-runs`, the report shows the check of every run, and not just the suspects.

@@ -107,17 +107,29 @@ fn next_filled_row(edit reader: csv.Reader) -> Bool {
   false
 }
 
-// A ditto mark opens a quoted cell, and the next one closes it. That's valid CSV, but the cell
-// swallows the rows between them.
 fn refuse_dittos(reader: csv.Reader, is_ignored: [Bool]) fails BadInput {
-  for at, cell in reader.row {
-    if is_ignored.get(at) == true and follows_ditto(cell) and spans_rows(cell) {
-      fail BadInput {
-        line: reader.line,
-        problem: "a ditto mark (\") seems to join this row to the next, so write out what it stands for",
-      }
+  if is_joined_by_dittos(reader.row, is_ignored) {
+    fail BadInput {
+      line: reader.line,
+      problem: "a ditto mark (\") seems to join this row to the next, so write out what it stands for",
     }
   }
+}
+
+// A ditto mark opens a quoted cell, and the next one closes it. That's valid CSV, but the cell
+// swallows the rows between them.
+fn is_joined_by_dittos(row: [Text], is_ignored: [Bool]) -> Bool {
+  var opened = List<Size>()
+  for at, cell in row {
+    if is_ignored.get(at) == true and follows_ditto(cell) { opened.push(at) }
+  }
+
+  if opened.any(at => spans_rows(row[at])) { return true }
+
+  // Two dittos on one line make a cell that ends in a comma, and move the later cells to the left.
+  // What joins the rows may then be in any column, or in two.
+  pair = opened.first_where(at => row[at].ends_with(",")) else return false
+  spans_rows(row[pair + 1..].filter(cell => follows_ditto(cell)).join(""))
 }
 
 // True if a cell begins as the text after a ditto mark does, with the end of a cell or of a row.
