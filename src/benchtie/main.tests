@@ -417,6 +417,45 @@ test "a disturbed mark hangs on its spur until that's leveled again" with scenar
   })
 }
 
+// Runs that are added twice.
+
+const sample_new_runs: Str = embed "../../sample/new_runs.csv"
+
+fn already_there(place: Str) -> CommandResult {
+  refusal(1, "{place}: every run in this file is already in the network")
+}
+
+test "a file of runs that are all there already is refused" with scenarios {
+  with_tool(() => {
+    book = sample_book.replace("-1.0265", "-0.9935")
+    expect run_on(book, sample_list).stdout.count("  suspect\n") == 3
+    expect run_command("book list --add-runs book") == already_there("book:2")
+    expect run_on(sample_book, sample_list, "--add-runs book") == already_there("book:2")
+
+    write_file("new", sample_new_runs)
+    expect run_command("book list --add-runs new").exit_code == 0
+    expect run_command("book list --add-runs new --add-runs new") == already_there("new:2")
+
+    write_file("one", "{run_header}COURT,DEPOT,-2.3532,1.6,second\n")
+    expect run_command("book list --add-runs one") == already_there("one:2")
+    expect run_command("book list --add-runs one --csv") == already_there("one:2")
+  })
+}
+
+test "a file with any new run is added whole, and so is one with no runs" with scenarios {
+  with_tool(() => {
+    for (rows, run_count) in [
+      ("DEPOT,COURT,2.3532,1.6,second\n", 10),
+      ("COURT,DEPOT,-2.3532,1.6,second\nCOURT,DEPOT,-2.3571,1.6,first\n", 11),
+      ("", 9),
+    ] {
+      write_file("more", run_header + rows)
+      expect checks_in(run_on(sample_book, sample_list, "--all-runs --add-runs more")).size
+        == run_count
+    }
+  })
+}
+
 // Leaving runs out.
 
 test "leaving out a misbooked run clears its mark, and so does leveling it again" with scenarios {
