@@ -107,6 +107,40 @@ test "every row is read exactly as it was written" (heights: [Height?; 5], runs:
   expect survey.listing() == expected.listing()
 }
 
+// With so few values, runs often differ in just one of them, or only in the way they were led.
+data Booked { is_turned: Bool, ends_at_c: Bool, is_rising: Bool, is_longer: Bool, is_third: Bool }
+
+fn Booked.row(self) -> Text {
+  end = if @ends_at_c { "C" } else { "B" }
+  [
+    if @is_turned { "{end},A" } else { "A,{end}" },
+    if @is_rising { "1" } else { "-1" },
+    if @is_longer { "2" } else { "1" },
+    if @is_third { "third\n" } else { "first\n" },
+  ].join(",")
+}
+
+type Book = List<Booked> where it.size <= 3
+
+test "a field book is added whole, unless it has runs and none of them is new" (books: List<Book>) {
+  var survey = Network(), added = List<Booked>()
+  for name in ["A", "B", "C"] { survey.add_benchmark(name, none) }
+  for book in books + books.first_items(2) {
+    text = "{run_header},,\n{book.map(run => run.row()).join("")}"
+    if book.is_empty() or book.any(run => not added.has(run)) {
+      add_runs(edit survey, text)
+      added.extend(book)
+    } else {
+      expect add_runs(edit survey, text) fails BadInput {
+        line: 3,
+        problem: "every run in this file is already in the network",
+      }
+    }
+
+    expect survey.listing().runs.size == added.size
+  }
+}
+
 // A column that isn't read. There are few headings, so that they're often repeated.
 const other_headings: List<Text> = ["", "note", " Note ", "height", "names", "to, from"]
 
