@@ -73,9 +73,11 @@
 - Headings and cells are trimmed of all that Unicode calls white space, such as a no-break space. A
   zero-width space isn't among those.
 - Once they're trimmed, names are compared exactly, so `a` isn't `A`. A name can't be listed twice,
-  and a run can't end where it starts. A repeated run counts each time.
+  and a run can't end where it starts. A repeated run counts each time, if its file is accepted.
 - The command adds runs, then leaves runs out, and then retires marks. So an added run can be left
   out, and so can one whose mark is retired. A file that's given twice to leave out counts twice.
+- A file of added runs is compared with the network as it stands then: earlier added files count,
+  and so do runs that are about to be left out.
 - If an order's factor is given twice, the last one counts. Gaining or losing "held fixed" is listed
   as a change, but gaining or losing "hangs on an unchecked run" isn't.
 - With `--csv`, standard error gets all that the report has between its counts and its list of

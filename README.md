@@ -90,6 +90,11 @@ the changed network, and ends with the verdicts that changed. No file is written
     tmp/benchtie sample/field_book.csv sample/published.csv --add-runs sample/new_runs.csv
     tmp/benchtie sample/field_book.csv sample/published.csv --retire MILL --new-tolerance second=6
 
+A run that's added twice checks itself, and can hide a blunder. So a file of added runs is refused if
+it has runs, and every one is already in the network, with the same rise, length and order, and led
+the same way. A partly repeated file isn't refused: one with any new run is added whole, and each
+repeated row counts again.
+
 `--leave-out` takes a file of the field book's form. Each row takes out one run with the same marks,
 rise, length and order, or one that was led the other way with its rise negated. The marks stay. A
 row for which no such run remains is a mistake in the data.

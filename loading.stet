@@ -4,7 +4,7 @@ pub module
 
 import csv
 import unicode
-import ./network { Network, Observation, Refusal }
+import ./network { BookedRun, Network, Observation, Refusal }
 import ./tolerance { Height, Kilometres, Length, Metres, Order }
 
 pub data BadInput { line: Size, problem: Text }
@@ -32,12 +32,21 @@ pub fn add_benchmarks(edit survey: Network, published_list: Str) fails BadInput 
 }
 
 // Adds the runs in the columns `from`, `to`, `rise_m`, `length_km` and `order`. If it fails, it
-// adds none.
+// adds none. It refuses a file whose runs are all there already, since each would check itself.
 pub fn add_runs(edit survey: Network, field_book: Str) fails BadInput {
   claim if fails { identical(survey, old survey) }
 
-  var extended = survey
-  each_run(field_book, (from, to, observation) => extended.add_run(from, to, observation))
+  rows = run_rows(field_book)
+  var extended = survey, booked = List<BookedRun>()
+  each_run(rows, (from, to, observation) => {
+    extended.add_run(from, to, observation)
+    booked.push(BookedRun { from, to, observation })
+  })
+
+  if rows.first() is some(first) and survey.has_all(booked) {
+    fail BadInput { line: first.line, problem: "every run in this file is already in the network" }
+  }
+
   survey = extended
 }
 
@@ -47,12 +56,19 @@ pub fn leave_out_runs(edit survey: Network, field_book: Str) fails BadInput {
   claim if fails { identical(survey, old survey) }
 
   var reduced = survey
-  each_run(field_book, (from, to, observation) => reduced.leave_out(from, to, observation))
+  each_run(
+    run_rows(field_book),
+    (from, to, observation) => reduced.leave_out(from, to, observation),
+  )
   survey = reduced
 }
 
-fn each_run(field_book: Str, change: fn(Str, Str, Observation) fails Refusal) fails BadInput {
-  for Row { line, cells } in rows_of(field_book, ["from", "to", "rise_m", "length_km", "order"]) {
+fn run_rows(field_book: Str) -> List<Row> {
+  rows_of(field_book, ["from", "to", "rise_m", "length_km", "order"])
+}
+
+fn each_run(rows: [Row], change: fn(Str, Str, Observation) fails Refusal) fails BadInput {
+  for Row { line, cells } in rows {
     observation = Observation {
       rise: read_height(line, "rise_m", cells[2]),
       length: read_length(line, cells[3]),

@@ -150,6 +150,44 @@ fn Network.find(self, name: Str) -> Id<Benchmark> {
   @marks.find(name) else fail Refusal.unknown_mark(name)
 }
 
+// A run as a field book gives it.
+internal data BookedRun { from: Text, to: Text, observation: Observation }
+
+// True if each of these runs is there, and was led the same way.
+internal fn Network.has_all(self, booked: [BookedRun]) -> Bool {
+  claim result == every each in booked {
+    any run: Id<Observation> { @has_run(run, each.from, each.to, each.observation) }
+  }
+
+  // A mark may have thousands of runs, so they're gathered just once, and not searched each time.
+  starts = Set.of(booked.filter_map(each => @marks.find(each.from))).keys()
+  var candidates = List<Id<Observation>>()
+  for done, start in starts {
+    invariant every run: Id<Observation> {
+      candidates.has(run) == (@starts.owner_of(run) is some(mark) and starts[..done].has(mark))
+    }
+
+    candidates.extend(@starts.members_of(start))
+  }
+
+  known = Set.of(candidates.map(run => (@starts.owner_of(run), @ends.owner_of(run), @runs.at(run))))
+  prove every each in booked {
+    if @marks.find(each.from) is some(start) { starts.has(start) }
+  }
+
+  prove every run in candidates { @runs.has(run) }
+  prove every run: Id<Observation> {
+    if @starts.owner_of(run) is some(start) and starts.has(start) { candidates.has(run) }
+  }
+
+  prove every each in booked {
+    known.has((@marks.find(each.from), @marks.find(each.to), each.observation))
+      == any run in candidates { @has_run(run, each.from, each.to, each.observation) }
+  }
+
+  booked.all(each => known.has((@marks.find(each.from), @marks.find(each.to), each.observation)))
+}
+
 // Takes out one run that measured this between these marks, whichever way it was led.
 pub fn Network.leave_out(edit self, from: Str, to: Str, observation: Observation) fails Refusal {
   claim succeeds

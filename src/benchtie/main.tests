@@ -681,6 +681,7 @@ test "a changed network is reported as edited files would be" (given: SomeOption
 
     write_file("book", field_book(runs))
     var command = "book list", marks = Set.of(Mark.all)
+    var ever_added = copy runs, repeated_files = List<Text>()
     var factors = Map<Order, Int>(), new_factors = Map<Order, Int>()
     for at, option in given {
       match option {
@@ -696,6 +697,14 @@ test "a changed network is reported as edited files would be" (given: SomeOption
           write_file("more{at}", field_book(added))
           command.add(" --add-runs more{at}")
           runs.extend(added)
+
+          // Every file is added before any run is left out.
+          rows = added.filter(run => run.from != run.to)
+          if not rows.is_empty() and rows.all(run => ever_added.has(run)) {
+            repeated_files.push("more{at}")
+          }
+
+          ever_added.extend(rows)
         }
         :leave_out(choice, is_turned) => {
           if runs.is_empty() { continue }
@@ -714,6 +723,10 @@ test "a changed network is reported as edited files would be" (given: SomeOption
     flag = if all_runs { " --all-runs" } else { "" }
     changed = run_command("{command}{flag}")
     changed_csv = run_command("{command} --csv")
+    if repeated_files.first() is some(file) {
+      expect changed == already_there("{file}:2") and changed_csv == changed
+      return
+    }
 
     heights = ["10", "11", "12", "13.012"]
     rows = marks.map(mark => "{mark.label()},{heights[Int(mark)]}\n")
