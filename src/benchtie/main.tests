@@ -417,6 +417,44 @@ test "a disturbed mark hangs on its spur until that's leveled again" with scenar
   })
 }
 
+// Lengths in metres.
+
+fn metres_line(length: Str, from: Str, to: Str) -> Text {
+  "Part 1 has a run of {length} km, from {from} to {to}. Check that its lengths aren't in metres.\n"
+}
+
+test "lengths that are booked in metres bring a warning" with scenarios {
+  var book = Text(sample_book)
+  for km in ["1.2", "2.1", "2.6", "1.6", "2.4", "3.1", "0.9", "1.4", "3.8"] {
+    book = book.replace(",{km},", ",{km}e3,")
+  }
+
+  warning = metres_line("3800.000000", "DEPOT", "MILL")
+  with_tool(() => {
+    report = run_on(book, sample_list)
+    expect report.exit_code == 0
+    expect report.stdout.ends_with(
+      "\n6 confirmed, 0 disturbed, 1 unsettled; 6 held fixed\n{warning}"
+    )
+
+    saved = run_command("book list --csv")
+    expect saved.exit_code == 0 and saved.stderr == warning
+    expect saved.stdout.contains("\nMILL,1,95.167000,95.123133,43.867,448.999,confirmed,yes,\n")
+  })
+}
+
+test "only a run of more than 100 km is warned of, and the first of two that tie" with scenarios {
+  book = "{run_header}C,B,-1,100.000001,second\nB,A,-1,100.000001,second\nP,Q,1,100,second\n"
+  with_tool(() => {
+    expect run_on(book, "{loop_list}P,20\nQ,21\n").stdout.cut_text("\n\n").1
+      == "5 confirmed, 0 disturbed, 0 unsettled; 3 held fixed\n{part_line(1)}{part_line(2)}"
+        + metres_line("100.000001", "A", "B")
+
+    retired = run_command("book list --retire B")
+    expect retired.exit_code == 0 and not retired.stdout.contains("metres")
+  })
+}
+
 // Runs that are added twice.
 
 const sample_new_runs: Str = embed "../../sample/new_runs.csv"
