@@ -3,7 +3,7 @@ import ./benchtie { assess }
 import ./loading
 import ./network { Network }
 import ./surveys { level_line, leveled, name_at }
-import ./tolerance { Height, standard_rule }
+import ./tolerance { Height, Length, standard_rule }
 
 test "each unsettled mark says why, and a tie for largest is pointed out" {
   var survey = level_line([10, 10.006, 10.012, none, 1, 2])
@@ -182,6 +182,50 @@ test "no part has a run that doesn't close without the warning and a suspect" (
     expect lines.any(line => line.ends_with("  suspect") and line.words().get(2) == "{part}")
       == is_in_doubt
   }
+}
+
+// Few lengths are drawn, so that a part's longest runs often tie.
+const lengths: List<Length> = [1, 100, 100.000001, 3800]
+
+type LengthChoice = Int where 0 <= it < 4
+
+test "no part has a run of more than 100 km without the warning, as the table shows that run" (
+  steps: [Step?; 8],
+  drawn: [(Mark, Mark, Step, LengthChoice); 7],
+) {
+  // The table replaces the control characters in a name, and drops its direction marks.
+  names = ["A", "B\u{1b}", "C\nC", "D\u{200e}", "E", "F", "G", "H"]
+  var survey = Network()
+  for at, step in steps {
+    survey.add_benchmark(names[at], step.map(metres => Height(metres)))
+  }
+
+  for (from, to, rise, length) in drawn {
+    if from != to {
+      survey.add_run(names[from], names[to], leveled(Height(rise), lengths[length]))
+    }
+  }
+
+  report = assess(survey, standard_rule)
+  whole = report_text(report, all_runs: true)
+  rows = whole.lines().last_items(report.runs.size).map(line => line.words().list())
+  var expected = ""
+  for part in 1..=8 {
+    for length in ["3800.000000", "100.000001"] {
+      row = rows.first_where(cells => cells[2] == "{part}" and cells[4] == length) else continue
+      expected.add("Part {part} has a run of {length} km, from {row[0]} to {row[1]}. ")
+      expected.add("Check that its lengths aren't in metres.\n")
+      break
+    }
+  }
+
+  // They end the lines about parts, and there are no others.
+  for text in [whole, report_text(report), warnings_text(report)] {
+    expect text.count("has a run of") == expected.count("\n")
+    expect text.ends_with(expected) or text.contains("{expected}\n")
+  }
+
+  expect "{whole.split_text("\n\n").list()[1]}\n".ends_with(expected)
 }
 
 // The CSV.
