@@ -33,6 +33,8 @@
     list. So it refuses one that's empty, or that begins or ends with white space.
 17. A ditto mark in an ignored column always gets its file refused. That's a cell below the header
     that's typed as a lone `"`.
+18. No part has a run of more than 100 km without its warning, which changes no figure or verdict.
+    With `--csv`, that line is on standard error.
 
 ## Other rules
 - To drop a benchmark is to ignore its published height, while its runs still count. The others'
@@ -53,9 +55,11 @@
   But renaming a mark can move a residual by a micrometre, and so decide a verdict that's that close.
 - The shape is shifted to the middle of the range that the agreeing set allows, rounded down. If
   several sets tie for largest, the figures are by the lowest, and the report says so.
-- The lines about parts are in order of part. They follow any about tied sets, and come before any
-  section on runs, which comes before any list of changes. A mark that no run touches doesn't count
-  as a part with runs.
+- The lines about tied sets come first, then those about parts that are joined to no other, and then
+  those about long runs, each in order of part. Any section on runs follows, and then any list of
+  changes. A mark that no run touches doesn't count as a part with runs.
+- The line about a long run shows it as the table of runs does, so its marks are in order of name,
+  with their control characters replaced. If several tie for longest, it's the first in that table.
 - Heights and rises are within ±20,000 m, lengths are above 0 and up to 40,000 km, and both have at
   most 6 decimals. A factor is from 0 to 1,000 mm, with at most 3. Anything else is refused, and
   never rounded.

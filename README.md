@@ -24,6 +24,12 @@ has a confirmed mark:
 
     Part 2 is joined to no other part, so its marks are confirmed only against each other.
 
+Lengths that are booked in metres make the tolerances far too loose. So each part that has a run of
+more than 100 km gets this line, for its longest run. It changes no figure or verdict. A run of up to
+100 m that's booked in metres isn't noticed.
+
+    Part 1 has a run of 3800.000000 km, from DEPOT to MILL. Check that its lengths aren't in metres.
+
 ## Checking the runs
 A blunder can make a sound mark look disturbed, or hide one that has moved, so every report checks
 its runs. A run's **misclosure** is its rise, less the rise between its marks when all the other
@@ -118,8 +124,9 @@ published list. Figures have no plus sign, and a cell is empty where the table h
 changes, the rows are those of the changed network, and the changes aren't listed. `--csv` can't be
 used with `--all-runs`.
 
-**The warnings aren't in the file.** The lines about tied sets, about parts and about runs that don't
-close go to standard error, with the suspects, so read those before you rely on the rows.
+**The warnings aren't in the file.** The lines about tied sets, about parts, about long runs and
+about runs that don't close go to standard error, with the suspects, so read those before you rely
+on the rows.
 
 A name is quoted if it has a comma, a double quote or a line break, and is otherwise written just as
 it is. A spreadsheet may take `007` for a number or `=A1` for a formula, so import that column as

@@ -6,7 +6,7 @@ import unicode
 import ./benchtie { Finding, Report, Verdict }
 import ./changes { Change, Status }
 import ./checking { CheckedRun }
-import ./tolerance { Metres, Millimetres }
+import ./tolerance { Length, Metres, Millimetres }
 
 // The section on runs is there only if there are suspects, and lists only those, unless `all_runs`
 // asks for every run.
@@ -28,19 +28,20 @@ pub fn report_text(report: Report, all_runs: Bool = false) -> Text {
   counts =
     Verdict.all.map(verdict => "{findings.count(each => each.verdict == verdict)} {verdict.name}")
   held = findings.count(each => each.is_held)
-  text = "{table}\n{counts.join(", ")}; {held} held fixed\n{lines_about_parts(findings)}"
+  text = "{table}\n{counts.join(", ")}; {held} held fixed\n{lines_about_parts(report)}"
   section = section_on_runs(report.runs, all_runs)
   if section.is_empty() { text } else { "{text}\n{section}" }
 }
 
 // Returns what the report says after its counts, which is empty if there's nothing to warn of.
 pub fn warnings_text(report: Report) -> Text {
-  lines = lines_about_parts(report.findings)
+  lines = lines_about_parts(report)
   section = section_on_runs(report.runs, all_runs: false)
   if lines.is_empty() or section.is_empty() { lines + section } else { "{lines}\n{section}" }
 }
 
-fn lines_about_parts(findings: [Finding]) -> Text {
+fn lines_about_parts(report: Report) -> Text {
+  findings = report.findings
   var text = ""
 
   // Another of the largest sets would give other heights, so nobody should build on these unwarned.
@@ -58,7 +59,63 @@ fn lines_about_parts(findings: [Finding]) -> Text {
     )
   }
 
+  // Lengths in metres make the tolerances so loose that a mark that has moved can be held fixed.
+  for run in overlong_runs(report.runs) {
+    text.add("Part {run.part} has a run of {run.observation.length} km, ")
+    text.add("from {as_in_table(run.from)} to {as_in_table(run.to)}. ")
+    text.add("Check that its lengths aren't in metres.\n")
+  }
+
   text
+}
+
+// A table replaces control characters, so that a name can't break a line or drive a terminal.
+fn as_in_table(name: Str) -> Text { unicode.format_table([[name]], []).trim_suffix("\n") }
+
+const longest_likely_run: Length = 100
+
+// True if no run in its part is longer than the one at `at`, and none before it is as long.
+spec fn is_first_longest(runs: [CheckedRun], at: Int) -> Bool {
+  0 <= at < runs.size and every position, other in runs {
+    other.part != runs[at].part
+      or other.observation.length < runs[at].observation.length
+      or (other.observation.length == runs[at].observation.length and position >= at)
+  }
+}
+
+// Returns the longest run of each part that has an unlikely one, in order of part.
+fn overlong_runs(runs: [CheckedRun]) -> List<CheckedRun> {
+  claim every run in runs {
+    if run.observation.length > 100 { result.any(picked => picked.part == run.part) }
+  }
+
+  claim every picked in result {
+    picked.observation.length > 100
+      and any at in 0..runs.size { runs[at] == picked and is_first_longest(runs, at) }
+  }
+
+  claim every later in 0..result.size {
+    every earlier in 0..later { result[earlier].part < result[later].part }
+  }
+
+  var longest = Map<Size, Size>()
+  for at, run in runs {
+    invariant every part, best in longest {
+      is_first_longest(runs[..at], best)
+        and runs[best].part == part
+        and runs[best].observation.length > 100
+    }
+
+    invariant every done in 0..at {
+      if runs[done].observation.length > 100 { longest.has(runs[done].part) }
+    }
+
+    to_beat =
+      longest.get(run.part).map(best => runs[best].observation.length) else longest_likely_run
+    if run.observation.length > to_beat { longest[run.part] = at }
+  }
+
+  longest.keys().sorted().map(part => runs[longest[part]])
 }
 
 fn section_on_runs(runs: [CheckedRun], all_runs: Bool) -> Text {
