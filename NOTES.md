@@ -1,8 +1,10 @@
 # Notes
 
 ## Open questions about the spec
-- Is standard error the right place for the warnings with `--csv`? The CSV has no room for the lines
-  that rules 8 and 11 call for, so they go there, and a saved file doesn't have them.
+- Is it right to refuse a little more than the rule on ditto marks says? That rule looks at one cell,
+  which isn't enough for rule 17. Under the header `by,on,name,note,height_m`, it would read the rows
+  `",",A,",1` and `",",B,",2` as one mark named `,1`. So such rows are refused too, as "Other rules"
+  says, though the same text could be properly quoted notes.
 
 ## Rules that must always hold
 1. The observations alone fix the shape, by least squares. No published height or tolerance bends it.
@@ -37,9 +39,9 @@
     With `--csv`, that line is on standard error.
 
 ## Other rules
-- To drop a benchmark is to ignore its published height, while its runs still count. The others'
-  residuals may shift, and so may which of them are held. Retiring it is different, and may change
-  other verdicts.
+- To drop a benchmark is to ignore its published height, while its runs still count. Where the spec
+  says that this "changes nothing", it means no other verdict. The others' residuals may shift, and
+  so may which of them are held. Retiring it is different, and may change other verdicts.
 - Runs are weighted by 1 / (length × the square of the order's standard factor), whatever the
   surveyor's own tolerances are.
 - A run that doesn't close still counts in the adjustment until it's left out, so its error is

@@ -188,6 +188,8 @@ Proved:
   that touch it. Leaving out a run removes just one that matches, and no mark, and is refused only
   if none matches. No mark has a name that's empty, or that trimming would change. If a change or a
   file is refused, the network stays as it was.
+- **Repeated runs.** A list of runs is found to be there already exactly when each is in the network,
+  and was led the same way. That such a file is then refused is only tested.
 - **What's adjusted.** The adjustment is given just the network's marks and runs, with each run as
   often as it was added, and it puts each mark in exactly one part.
 - **The verdicts.** The report has each benchmark once, in order of name, with its published height.
@@ -213,9 +215,11 @@ Proved:
     table under "Checking the runs" says;
   - if a part has a run that doesn't pass, it has a suspect;
   - runs that lie on just the same loops have the same figures, but for sign.
-- **Which parts are picked for two of the warnings.** "Has runs that don't close" is for just the
+- **Which parts are picked for three of the warnings.** "Has runs that don't close" is for just the
   parts with a suspect. "Is joined to no other part" is for just those with a confirmed mark, and
-  only if two or more parts have at least two marks. Both go in order of part.
+  only if two or more parts have at least two marks. The one about metres is for just those with a run
+  of more than 100 km, and picks the longest, or the first in the report if several tie. All three go
+  in order of part.
 - **The list of changes** has just the benchmarks whose verdict, or being held fixed, differs between
   two reports, or that only one report has. Each is there once, in order of name, with what it was
   before and after.
@@ -236,13 +240,14 @@ Only tested:
   length and rise. A blunder planted in a grid of 14,400 marks has to be the only suspect.
 - Which runs are on no loop, which lie on the same loops, and which marks hang on one run. These are
   compared with leaving runs out and seeing what's still connected, on networks of up to 12 marks.
-- That the warnings are printed for the parts that were picked, with the suspects' rows, and that
-  the parts with at least two marks are the ones with runs. Also, which parts get the warning about
-  tied sets.
+- That the warnings are printed for the parts that were picked, with the suspects' rows and the
+  long runs, and that the parts with at least two marks are the ones with runs. Also, which parts get
+  the warning about tied sets.
 - That the order and the direction of the runs don't matter.
-- Reading the files, which includes skipping empty rows, the command's options and exit codes, and
-  printing. Generated options are compared with making the same changes in the files, so leaving out
-  a run is compared with a field book that lacks it.
+- Reading the files, which includes trimming cells and skipping empty rows, the command's options and
+  exit codes, and printing. Generated options are compared with making the same changes in the files,
+  so leaving out a run is compared with a field book that lacks it.
+- That ditto marks get a file refused, on generated files with up to six columns of notes.
 - That the CSV has the table's figures and verdicts, that it reads back as the same published list,
   and that `--csv` leaves out none of the report's warnings. These are tried on generated networks
   and names, and the first two on the grid of 14,400 marks.

@@ -1,4 +1,6 @@
 # Reviews
+The owner has since decided the cases below. Cases 1, 4, 10, 12 and 17 are mended, within the limits
+that README.md gives. The others stay as they are.
 
 ## 2027-01-07, of ec9d412
 **No bug found.**
