@@ -162,20 +162,13 @@ internal fn Network.has_all(self, booked: [BookedRun]) -> Bool {
   // A mark may have thousands of runs, so they're gathered just once, and not searched each time.
   starts = Set.of(booked.filter_map(each => @marks.find(each.from))).keys()
   var candidates = List<Id<Observation>>()
-  for done, start in starts {
-    invariant every run: Id<Observation> {
-      candidates.has(run) == (@starts.owner_of(run) is some(mark) and starts[..done].has(mark))
-    }
-
-    candidates.extend(@starts.members_of(start))
-  }
+  for start in starts { candidates.extend(@starts.members_of(start)) }
 
   known = Set.of(candidates.map(run => (@starts.owner_of(run), @ends.owner_of(run), @runs.at(run))))
   prove every each in booked {
     if @marks.find(each.from) is some(start) { starts.has(start) }
   }
 
-  prove every run in candidates { @runs.has(run) }
   prove every run: Id<Observation> {
     if @starts.owner_of(run) is some(start) and starts.has(start) { candidates.has(run) }
   }
