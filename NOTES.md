@@ -34,7 +34,8 @@
 16. Any name that the library accepts comes back unchanged when its CSV is given as the published
     list. So it refuses one that's empty, or that begins or ends with white space.
 17. A ditto mark in an ignored column always gets its file refused. That's a cell below the header
-    that's typed as a lone `"`.
+    that's typed as a lone `"`. One that pairs with some other stray quote (`"windy`), or that only
+    joins two empty rows, can't be told from a note of several lines, and is read as one.
 18. No part has a run of more than 100 km without its warning, which changes no figure or verdict.
     With `--csv`, that line is on standard error.
 
