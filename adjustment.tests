@@ -1,11 +1,8 @@
 import big { Integer }
 import random
 import ./exact { connected_parts, exact_part, variance }
+import ./surveys { run }
 import ./tolerance { Height, Length, Order }
-
-fn run(from: Size, to: Size, rise: Height, length: Length = 1, order: Order = :first) -> ListedRun {
-  ListedRun { from, to, observation: Observation { rise, length, order } }
-}
 
 fn shape(mark_count: Size, runs: [ListedRun]) -> List<List<(Int, Int)>> {
   adjust(mark_count, runs).parts
@@ -173,8 +170,7 @@ test "hundreds of marks get the heights that their loops were built around" (
         order = Order.all[rng.below(3)]
         error = pull * variance(Observation { rise: 0, length, order })
         rise = Height.units(heights[end] - heights[start] + error)
-        forward_rise = if start < end { rise } else { -rise }
-        runs.push(run(min(start, end), max(start, end), forward_rise, length, order))
+        runs.push(run(start, end, rise, length, order))
       }
     }
   }

@@ -1,13 +1,8 @@
 import random
 import ./exact { connected_parts, exact_allowance, exact_part }
 import ./network { ListedRun }
-import ./surveys { leveled }
+import ./surveys { run }
 import ./tolerance { Height, Length, Order }
-
-fn run(from: Size, to: Size, rise: Height, length: Length = 1, order: Order = :first) -> ListedRun {
-  if from > to { return run(to, from, -rise, length, order) }
-  ListedRun { from, to, observation: leveled(rise, length, order) }
-}
 
 fn closures(mark_count: Size, runs: [ListedRun]) -> List<Closure?> {
   closures_of(loops.legs_of(mark_count, runs), adjustment.adjust(mark_count, runs).fits)

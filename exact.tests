@@ -12,14 +12,20 @@ pub fn variance(observation: Observation) -> Int {
   }
 }
 
-// Returns the parts in order of their first marks, each with its marks in order.
-pub fn connected_parts(mark_count: Size, runs: [ListedRun]) -> List<List<Int>> {
+// Returns, for each mark, the first mark that it's connected to.
+pub fn first_marks(mark_count: Size, runs: [ListedRun]) -> List<Int> {
   var firsts = List.filled_by(mark_count, mark => Int(mark))
   for ListedRun { from, to, .. } in runs {
     (kept, joined) = (min(firsts[from], firsts[to]), max(firsts[from], firsts[to]))
     firsts = firsts.map(first => if first == joined { kept } else { first })
   }
 
+  firsts
+}
+
+// Returns the parts in order of their first marks, each with its marks in order.
+pub fn connected_parts(mark_count: Size, runs: [ListedRun]) -> List<List<Int>> {
+  firsts = first_marks(mark_count, runs)
   List.filled_by(mark_count, mark => Int(mark)).group_by(mark => firsts[mark]).values()
 }
 

@@ -1,9 +1,6 @@
 import random
-import ./surveys { leveled }
-
-fn run(a: Size, b: Size) -> ListedRun {
-  ListedRun { from: min(a, b), to: max(a, b), observation: leveled(0) }
-}
+import ./exact { first_marks }
+import ./surveys { run }
 
 test "a spur is on no loop, and a repeated run makes one" {
   expect legs_of(0, []).is_empty()
@@ -20,16 +17,8 @@ test "a long ring is one series" {
 
 // The model leaves runs out, and sees what's still connected.
 
-// Returns, for each mark, the first mark that it's connected to.
-fn firsts_without(left_out: [Int], mark_count: Size, runs: [ListedRun]) -> List<Int> {
-  var firsts = List.filled_by(mark_count, mark => Int(mark))
-  for at, ListedRun { from, to, .. } in runs {
-    if left_out.has(at) { continue }
-    (kept, joined) = (min(firsts[from], firsts[to]), max(firsts[from], firsts[to]))
-    firsts = firsts.map(first => if first == joined { kept } else { first })
-  }
-
-  firsts
+fn without(left_out: [Int], runs: [ListedRun]) -> List<ListedRun> {
+  List.filled_by(runs.size, at => at).filter(at => not left_out.has(at)).map(at => runs[at])
 }
 
 type MarkCount = Int where 1 <= it <= 12
@@ -50,12 +39,12 @@ test "runs are in one series just when every loop through one passes the other" 
   runs = random_runs(edit rng, mark_count)
   legs = legs_of(mark_count, runs)
   for at, one in runs {
-    alone = firsts_without([at], mark_count, runs)
+    alone = first_marks(mark_count, without([at], runs))
     expect (legs[at] is none) == (alone[one.from] != alone[one.to])
 
     for earlier, other in runs[..at] {
       (some(leg), some(other_leg)) = (legs[at], legs[earlier]) else continue
-      firsts = firsts_without([at, earlier], mark_count, runs)
+      firsts = first_marks(mark_count, without([at, earlier], runs))
       expect (leg.series == other_leg.series) == (firsts[one.from] != firsts[one.to])
       if leg.series == other_leg.series {
         expect (leg.is_forward == other_leg.is_forward) == (firsts[one.to] == firsts[other.from])
@@ -74,7 +63,7 @@ test "a mark hangs just when leaving out some run cuts it off from all its ancho
   for mark, hangs in hanging_marks(runs, is_anchor) {
     // The last of these leaves nothing out.
     is_anchored = List.filled_by(runs.size + 1, left_out => {
-      firsts = firsts_without([left_out], mark_count, runs)
+      firsts = first_marks(mark_count, without([left_out], runs))
       List
         .filled_by(mark_count, other => is_anchor[other] and firsts[other] == firsts[mark])
         .has(true)

@@ -1,11 +1,11 @@
-fn rising(rise: Height) -> Observation { Observation { rise, length: 1, order: :first } }
+import ./surveys { leveled }
 
 fn triangle() -> Network {
   var network = Network()
   for name in ["C", "A", "B"] { network.add_benchmark(name, 100) }
-  network.add_run("A", "B", rising(1))
-  network.add_run("B", "C", rising(2))
-  network.add_run("C", "A", rising(-3))
+  network.add_run("A", "B", leveled(1))
+  network.add_run("B", "C", leveled(2))
+  network.add_run("C", "A", leveled(-3))
   network
 }
 
@@ -24,21 +24,21 @@ test "a listing is sorted, and turns runs to lead forward" {
 test "a refused change leaves the network as it was" {
   var network = triangle()
   expect network.add_benchmark("A", none) fails :duplicate_mark("A")
-  expect network.add_run("A", "X", rising(1)) fails :unknown_mark("X")
-  expect network.add_run("Y", "A", rising(1)) fails :unknown_mark("Y")
-  expect network.add_run("A", "A", rising(0)) fails :same_ends("A")
+  expect network.add_run("A", "X", leveled(1)) fails :unknown_mark("X")
+  expect network.add_run("Y", "A", leveled(1)) fails :unknown_mark("Y")
+  expect network.add_run("A", "A", leveled(0)) fails :same_ends("A")
   expect network.retire("a") fails :unknown_mark("a")
-  expect network.leave_out("A", "X", rising(1)) fails :unknown_mark("X")
-  expect network.leave_out("A", "A", rising(0)) fails :same_ends("A")
-  expect network.leave_out("B", "A", rising(1)) fails :unknown_run("B", "A")
-  expect network.leave_out("A", "C", rising(1)) fails :unknown_run("A", "C")
+  expect network.leave_out("A", "X", leveled(1)) fails :unknown_mark("X")
+  expect network.leave_out("A", "A", leveled(0)) fails :same_ends("A")
+  expect network.leave_out("B", "A", leveled(1)) fails :unknown_run("B", "A")
+  expect network.leave_out("A", "C", leveled(1)) fails :unknown_run("A", "C")
   expect network.listing() == triangle().listing()
 }
 
 test "a mark that's set again under a retired name has none of the old runs" {
   var network = triangle()
   network.retire("B")
-  expect network.add_run("A", "B", rising(1)) fails :unknown_mark("B")
+  expect network.add_run("A", "B", leveled(1)) fails :unknown_mark("B")
   network.add_benchmark("B", none)
   expect network.run_names() == ["AC 3000000"]
 }
@@ -55,7 +55,7 @@ test "a network agrees with two plain lists" (steps: List<Step>) {
         names.push_unique(mark.name)
       }
       :level(from, to, rise) => {
-        network.add_run(from.name, to.name, rising(rise)) catch _ {
+        network.add_run(from.name, to.name, leveled(rise)) catch _ {
           expect from == to or not names.has(from.name) or not names.has(to.name)
           continue
         }

@@ -1,5 +1,6 @@
 import csv
 import ./benchtie { assess }
+import ./exact { first_marks }
 import ./loading
 import ./network { Network }
 import ./surveys { level_line, leveled, name_at }
@@ -119,17 +120,6 @@ type Mark = Int where 0 <= it < 8
 type Step = Int where 0 <= it <= 2
 data Leveling { from: Mark, to: Mark, is_short: Bool }
 
-// Returns, for each mark, the first mark that its runs lead to.
-fn first_marks(runs: [Leveling]) -> List<Int> {
-  var firsts = List.filled_by(8, at => at)
-  for run in runs {
-    (a, b) = (firsts[run.from], firsts[run.to])
-    firsts = firsts.map(first => if first == max(a, b) { min(a, b) } else { first })
-  }
-
-  firsts
-}
-
 test "where several parts have runs, no mark is confirmed without the line for its part" (
   steps: [Step?; 8],
   drawn: [Leveling; 6],
@@ -145,7 +135,7 @@ test "where several parts have runs, no mark is confirmed without the line for i
   }
 
   report = assess(survey, standard_rule)
-  firsts = first_marks(runs)
+  firsts = first_marks(8, runs.map(run => surveys.run(run.from, run.to)))
   is_divided = runs.any(run => firsts[run.from] != firsts[runs[0].from])
   var expected = List<Text>()
   for part in 1..=8 {

@@ -1,9 +1,21 @@
 // Small networks for the tests to share.
-import ./network { Network, Observation }
+import ./network { ListedRun, Network, Observation }
 import ./tolerance { Height, Length, Order }
 
 pub fn leveled(rise: Height, length: Length = 1, order: Order = :first) -> Observation {
   Observation { rise, length, order }
+}
+
+// Returns a run as a listing has it, which is turned around if it leads to an earlier mark.
+pub fn run(
+  from: Size,
+  to: Size,
+  rise: Height = 0,
+  length: Length = 1,
+  order: Order = :first,
+) -> ListedRun {
+  if from > to { return run(to, from, -rise, length, order) }
+  ListedRun { from, to, observation: leveled(rise, length, order) }
 }
 
 // The marks are named A, B, C and so on. First-order runs of 1 km find each level with the next.
