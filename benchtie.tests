@@ -123,8 +123,8 @@ test "runs on different loops are all suspects if their rounded figures have the
 type Mark = Int where 0 <= it < 6
 type Wobble = Int where -8 <= it <= 8
 type RunKilometres = Int where 1 <= it <= 4
-data Leveling { from: Mark, to: Mark, wobble: Wobble, kilometres: RunKilometres, order: Order }
-data Sketch { wobbles: [Wobble; 6], unpublished: Mark?, runs: [Leveling; 9] }
+data SketchedRun { from: Mark, to: Mark, wobble: Wobble, kilometres: RunKilometres, order: Order }
+data Sketch { wobbles: [Wobble; 6], unpublished: Mark?, runs: [SketchedRun; 9] }
 
 fn Sketch.network(self, dropped: Int? = none) -> Network {
   var survey = Network()
@@ -133,7 +133,7 @@ fn Sketch.network(self, dropped: Int? = none) -> Network {
     survey.add_benchmark(name_at(at), if is_published { Metres.units(wobble * 3000) } else { none })
   }
 
-  for Leveling { from, to, wobble, kilometres, order } in @runs {
+  for SketchedRun { from, to, wobble, kilometres, order } in @runs {
     if from == to { continue }
     observation = leveled(Metres.units(wobble * 101), Length(kilometres), order)
     survey.add_run(name_at(from), name_at(to), observation)
@@ -185,7 +185,7 @@ test "the order and the direction of the runs don't matter" (sketch: Sketch) {
   var backward = sketch
   backward.runs.reverse()
   for edit run in backward.runs {
-    run = Leveling { ..run, from: run.to, to: run.from, wobble: -run.wobble }
+    run = SketchedRun { ..run, from: run.to, to: run.from, wobble: -run.wobble }
   }
 
   expect assess(backward.network(), standard_rule) == assess(sketch.network(), standard_rule)

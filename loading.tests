@@ -82,11 +82,11 @@ test "a damaged field book is added whole or not at all" (position: u8, new_byte
 const names: List<Text> = ["A", "a", "Mill, east", `the "Oak"`, "Église"]
 
 type Mark = Int where 0 <= it < 5
-data Leveling { from: Mark, to: Mark, observation: Observation }
+data WrittenRun { from: Mark, to: Mark, observation: Observation }
 
 fn quoted(name: Str) -> Text { "\"{name.replace(`"`, `""`)}\"" }
 
-test "every row is read exactly as it was written" (heights: [Height?; 5], runs: List<Leveling>) {
+test "every row is read exactly as it was written" (heights: [Height?; 5], runs: List<WrittenRun>) {
   var expected = Network(), published_list = "name,height_m\n", field_book = Text(run_header)
   for at, height in heights {
     expected.add_benchmark(names[at], height)
@@ -94,7 +94,7 @@ test "every row is read exactly as it was written" (heights: [Height?; 5], runs:
   }
 
   // The first run is repeated, and has to count twice.
-  for Leveling { from, to, observation } in runs + runs.first_items(1) {
+  for WrittenRun { from, to, observation } in runs + runs.first_items(1) {
     if from == to { continue }
     expected.add_run(names[from], names[to], observation)
     Observation { rise, length, order } = observation
@@ -141,6 +141,12 @@ test "a field book is added whole, unless it has runs and none of them is new" (
   }
 }
 
+// Adds a column to every row. `cell_in` gives its cell by the row's position, which is 0 for the
+// header.
+fn insert_column(edit rows: List<List<Text>>, position: u8, cell_in: fn(Int) -> Text) {
+  for at, edit row in rows { row.insert(Int(position) % (row.size + 1), cell_in(at)) }
+}
+
 // A column that isn't read. There are few headings, so that they're often repeated.
 const other_headings: List<Text> = ["", "note", " Note ", "height", "names", "to, from"]
 
@@ -149,12 +155,7 @@ data OtherColumn { position: u8, heading: OtherHeading, cell: Text }
 
 fn file_with(others: [OtherColumn], take rows: List<List<Text>>) -> Text {
   for OtherColumn { position, heading, cell } in others {
-    for at, edit row in rows {
-      row.insert(
-        Int(position) % (row.size + 1),
-        if at == 0 { other_headings[heading] } else { cell },
-      )
-    }
+    insert_column(edit rows, position, at => if at == 0 { other_headings[heading] } else { cell })
   }
 
   rows.map(row => row.map(cell => quoted(cell)).join(",")).join("\n")
@@ -241,9 +242,7 @@ type NoteColumns = List<NoteColumn> where it.size <= 6
 
 fn typed_file(columns: [NoteColumn], ending: csv.LineEnding, take rows: List<List<Text>>) -> Text {
   for NoteColumn { position, notes } in columns {
-    for at, edit row in rows {
-      row.insert(Int(position) % (row.size + 1), if at == 0 { "note" } else { notes[at - 1].typed })
-    }
+    insert_column(edit rows, position, at => if at == 0 { "note" } else { notes[at - 1].typed })
   }
 
   rows.map(row => row.join(",") + ending.text()).join("")

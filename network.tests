@@ -77,15 +77,25 @@ test "a network agrees with two plain lists" (steps: List<Step>) {
 
 // With so few values, runs often differ in just one of them.
 type Choice = Int where 1 <= it <= 2
-data Leveling { from: Name, to: Name, rise: Choice, length: Choice, order: Order, is_turned: Bool }
 
-test "a listing doesn't depend on the order or the direction of the runs" (runs: [Leveling; 12]) {
+data TurnableRun {
+  from: Name,
+  to: Name,
+  rise: Choice,
+  length: Choice,
+  order: Order,
+  is_turned: Bool,
+}
+
+test "a listing doesn't depend on the order or the direction of the runs" (
+  runs: [TurnableRun; 12],
+) {
   var first = Network(), second = Network()
   for mark in Name.all { first.add_benchmark(mark.name, none) }
   for mark in reverse Name.all { second.add_benchmark(mark.name, none) }
 
   valid = runs.filter(run => run.from != run.to)
-  for Leveling { from, to, rise, length, order, .. } in valid {
+  for TurnableRun { from, to, rise, length, order, .. } in valid {
     first.add_run(from.name, to.name, Observation {
       rise: Height(rise),
       length: Length(length),
@@ -93,7 +103,7 @@ test "a listing doesn't depend on the order or the direction of the runs" (runs:
     })
   }
 
-  for Leveling { from, to, rise, length, order, is_turned } in reverse valid {
+  for TurnableRun { from, to, rise, length, order, is_turned } in reverse valid {
     (start, end, led_rise) = if is_turned { (to, from, -rise) } else { (from, to, rise) }
     second.add_run(start.name, end.name, Observation {
       rise: Height(led_rise),
@@ -105,16 +115,16 @@ test "a listing doesn't depend on the order or the direction of the runs" (runs:
   expect second.listing() == first.listing()
 }
 
-fn Leveling.led(self) -> (Text, Text, Observation) {
+fn TurnableRun.led(self) -> (Text, Text, Observation) {
   (from, to, rise) = if @is_turned { (@to, @from, -@rise) } else { (@from, @to, @rise) }
   (from.name, to.name, Observation { rise: Height(rise), length: Length(@length), order: @order })
 }
 
-fn Leveling.is_same_run(self, other: Leveling) -> Bool {
-  Leveling { ..self, is_turned: other.is_turned } == other
+fn TurnableRun.is_same_run(self, other: TurnableRun) -> Bool {
+  TurnableRun { ..self, is_turned: other.is_turned } == other
 }
 
-fn network_of(runs: [Leveling]) -> Network {
+fn network_of(runs: [TurnableRun]) -> Network {
   var network = Network()
   for mark in Name.all { network.add_benchmark(mark.name, none) }
   for (from, to, observation) in runs.map(run => run.led()) {
@@ -125,14 +135,14 @@ fn network_of(runs: [Leveling]) -> Network {
 }
 
 test "leaving out a run gives the network that never had it" (
-  drawn: [Leveling; 12],
-  others: [Leveling; 12],
+  drawn: [TurnableRun; 12],
+  others: [TurnableRun; 12],
 ) {
   var runs = drawn.filter(run => run.from != run.to)
   var network = network_of(runs)
 
   // Some are there as they were led, some the other way round, some no longer, and some never were.
-  turned = drawn[3..9].map(run => Leveling { ..run, is_turned: not run.is_turned })
+  turned = drawn[3..9].map(run => TurnableRun { ..run, is_turned: not run.is_turned })
   for asked in drawn[..6] + turned + others {
     (from, to, observation) = asked.led()
     if runs.find_where(run => run.is_same_run(asked)) is some(at) {

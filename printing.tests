@@ -118,23 +118,34 @@ test "a confirmed mark that isn't held is neither called so nor counted" {
 
 type Mark = Int where 0 <= it < 8
 type Step = Int where 0 <= it <= 2
-data Leveling { from: Mark, to: Mark, is_short: Bool }
+data DrawnRun { from: Mark, to: Mark, is_short: Bool }
+
+// Each run rises by 5 mm for each of its steps. One that ends where it starts is passed over.
+fn report_on(heights: [Height?], runs: [(DrawnRun, Step)]) -> Report {
+  var survey = Network()
+  for at, height in heights { survey.add_benchmark(name_at(at), height) }
+  for (DrawnRun { from, to, is_short }, step) in runs {
+    if from == to { continue }
+    observation = leveled(Metres.units(step * 5000), if is_short { 0.1 } else { 1 })
+    survey.add_run(name_at(from), name_at(to), observation)
+  }
+
+  assess(survey, standard_rule)
+}
+
+data Drawn { steps: [Step?; 8], runs: [(DrawnRun, Step); 9] }
+
+fn Drawn.report(self) -> Report {
+  report_on(@steps.map(step => step.map(count => Height.units(count * 7000 - 7000))), @runs)
+}
 
 test "where several parts have runs, no mark is confirmed without the line for its part" (
   steps: [Step?; 8],
-  drawn: [Leveling; 6],
+  drawn: [DrawnRun; 6],
 ) {
   runs = drawn.filter(run => run.from != run.to)
-  var survey = Network()
-  for at, step in steps {
-    survey.add_benchmark(name_at(at), step.map(count => Metres.units(count * 5000)))
-  }
-
-  for Leveling { from, to, is_short } in runs {
-    survey.add_run(name_at(from), name_at(to), leveled(0, if is_short { 0.1 } else { 1 }))
-  }
-
-  report = assess(survey, standard_rule)
+  heights = steps.map(step => step.map(count => Height.units(count * 5000)))
+  report = report_on(heights, runs.map(run => (run, 0)))
   firsts = first_marks(8, runs.map(run => surveys.run(run.from, run.to)))
   is_divided = runs.any(run => firsts[run.from] != firsts[runs[0].from])
   var expected = List<Text>()
@@ -152,18 +163,10 @@ test "where several parts have runs, no mark is confirmed without the line for i
 }
 
 test "no part has a run that doesn't close without the warning and a suspect" (
-  drawn: [(Leveling, Step); 9],
+  drawn: [(DrawnRun, Step); 9],
   all_runs: Bool,
 ) {
-  var survey = Network()
-  for at in 0..8 { survey.add_benchmark(name_at(at), none) }
-  for (Leveling { from, to, is_short }, step) in drawn {
-    if from == to { continue }
-    observation = leveled(Metres.units(step * 5000), if is_short { 0.1 } else { 1 })
-    survey.add_run(name_at(from), name_at(to), observation)
-  }
-
-  report = assess(survey, standard_rule)
+  report = report_on(List.filled(8, none), drawn)
   lines = report_text(report, all_runs).lines()
   for part in 1..=8 {
     closures = report.runs.filter(run => run.part == part).filter_map(run => run.closure)
@@ -264,23 +267,6 @@ test "any other name is written just as it is" {
     "\u{200b}",
   )
   expect csv_of_lone_mark(name) == "{csv_header}{name},1,,,,,unsettled,no,no published height\n"
-}
-
-data Drawn { steps: [Step?; 8], runs: [(Leveling, Step); 9] }
-
-fn Drawn.report(self) -> Report {
-  var survey = Network()
-  for at, step in @steps {
-    survey.add_benchmark(name_at(at), step.map(count => Metres.units(count * 7000 - 7000)))
-  }
-
-  for (Leveling { from, to, is_short }, step) in @runs {
-    if from == to { continue }
-    observation = leveled(Metres.units(step * 5000), if is_short { 0.1 } else { 1 })
-    survey.add_run(name_at(from), name_at(to), observation)
-  }
-
-  assess(survey, standard_rule)
 }
 
 test "the warnings are all that the report has after its counts" (drawn: Drawn) {
