@@ -1,19 +1,10 @@
 // These tests run the real main on a simulated machine.
 import server/scenarios { CommandResult, run_command, write_file }
-
-const run_header = "from,to,rise_m,length_km,order\n"
-
-// Runs a test's commands on a machine that has a field book and a published list.
-fn with_tool(scene: fn()) {
-  scenarios.run(main, autostart: false, () => {
-    write_file("book", "{run_header}A,B,1,1,first\nB,C,1,1,first\nC,D,1,1,first\n")
-    write_file("list", "name,height_m\nA,10\nB,11\nC,12\nD,13.012\n")
-    scene()
-  })
-}
-
-fn refusal(exit_code: u8, message: Str) -> CommandResult {
-  CommandResult { exit_code, stderr: "benchtie: {message}\n" }
+import ./commands {
+  already_there, checks_in, cleared, doubt_line, ending_of, four_book, four_list, hanging,
+  loop_list, misbooked_book, part_line, refusal, run_header, run_on, run_on_four, run_on_line,
+  run_on_repeats, run_on_sample, run_on_spur, sample_book, sample_list, sample_new_runs,
+  sample_report, verdicts_in, with_tool,
 }
 
 test "prints the report" with scenarios {
@@ -27,11 +18,13 @@ test "prints the report" with scenarios {
     3 confirmed, 1 disturbed, 0 unsettled; 3 held fixed
 
     """
-  with_tool(() => { expect run_command("book list") == CommandResult { stdout } })
+  with_tool(() => { expect run_on_four() == CommandResult { stdout } })
 }
 
 test "a bad or missing file is named, and nothing is reported" with scenarios {
   with_tool(() => {
+    write_file("book", four_book)
+    write_file("list", four_list)
     write_file("typo", "{run_header}A,B,1,1,first\nB,X,1,1,first\n")
     expect run_command("typo list") == refusal(1, `typo:3: there's no benchmark named "X"`)
     expect run_command("list book") == refusal(1, "book:1: there's no column named name")
@@ -40,32 +33,24 @@ test "a bad or missing file is named, and nothing is reported" with scenarios {
   })
 }
 
-// Returns the last paragraph that's printed.
-fn ending_with(options: Str) -> Text {
-  outcome = run_command("book list {options}")
-  expect outcome.exit_code == 0
-  outcome.stdout.split_text("\n\n").last() else panic("a split has a last part")
-}
-
-const cleared = "Changed  Before     After\nD        disturbed  confirmed, held fixed\n"
-
 test "a new tolerance is compared with the one in force" with scenarios {
   with_tool(() => {
-    expect ending_with("--new-tolerance first=6") == cleared
-    expect ending_with("--new-tolerance first=1 --new-tolerance First=6") == cleared
-    expect ending_with("--new-tolerance third=60") == "No verdict changes.\n"
-    expect ending_with("--tolerance first=6")
+    expect ending_of(run_on_four("--new-tolerance first=6")) == cleared
+    expect ending_of(run_on_four("--new-tolerance first=1 --new-tolerance First=6")) == cleared
+    expect ending_of(run_on_four("--new-tolerance third=60")) == "No verdict changes.\n"
+    expect ending_of(run_on_four("--tolerance first=6"))
       == "4 confirmed, 0 disturbed, 0 unsettled; 4 held fixed\n"
-    expect ending_with("--tolerance first=6 --new-tolerance third=1") == "No verdict changes.\n"
+    expect ending_of(run_on_four("--tolerance first=6 --new-tolerance third=1"))
+      == "No verdict changes.\n"
   })
 }
 
 test "for one order, a new tolerance replaces the one in force, wherever it's given"
     with scenarios {
   with_tool(() => {
-    expect ending_with("--tolerance first=1 --new-tolerance first=6") == cleared
-    expect ending_with("--new-tolerance first=6 --tolerance first=1") == cleared
-    expect ending_with("--tolerance first=1 --tolerance first=6 --new-tolerance first=4")
+    expect ending_of(run_on_four("--tolerance first=1 --new-tolerance first=6")) == cleared
+    expect ending_of(run_on_four("--new-tolerance first=6 --tolerance first=1")) == cleared
+    expect ending_of(run_on_four("--tolerance first=1 --tolerance first=6 --new-tolerance first=4"))
       == "Changed  Before                 After\nD        confirmed, held fixed  disturbed\n"
   })
 }
@@ -75,10 +60,10 @@ test "the runs of every added file count" with scenarios {
     // D agrees once it's only 8 mm out. Either run brings it to 9, and the two together to 8.
     write_file("one", "{run_header}D,C,-1.006,1,first\n")
     write_file("two", "{run_header}C,D,1.006,1,first\n")
-    expect ending_with("--add-runs one") == "No verdict changes.\n"
-    expect ending_with("--add-runs two") == "No verdict changes.\n"
-    expect ending_with("--add-runs one --add-runs two") == cleared
-    expect run_command("book list --add-runs one --add-runs list")
+    expect ending_of(run_on_four("--add-runs one")) == "No verdict changes.\n"
+    expect ending_of(run_on_four("--add-runs two")) == "No verdict changes.\n"
+    expect ending_of(run_on_four("--add-runs one --add-runs two")) == cleared
+    expect run_on_four("--add-runs one --add-runs list")
       == refusal(1, "list:1: there's no column named from")
   })
 }
@@ -86,8 +71,8 @@ test "the runs of every added file count" with scenarios {
 test "runs are added, and then marks are retired" with scenarios {
   with_tool(() => {
     write_file("more", "{run_header}D,C,-1.012,1,first\n")
-    expect ending_with("--add-runs more") == cleared
-    expect ending_with("--retire C --add-runs more --retire C") == """
+    expect ending_of(run_on_four("--add-runs more")) == cleared
+    expect ending_of(run_on_four("--retire C --add-runs more --retire C")) == """
       Changed  Before                 After
       A        confirmed, held fixed  confirmed
       B        confirmed, held fixed  confirmed
@@ -100,29 +85,17 @@ test "runs are added, and then marks are retired" with scenarios {
 
 test "a change that makes no sense is refused" with scenarios {
   with_tool(() => {
-    expect run_command("book list --retire X")
-      == refusal(1, `--retire: there's no benchmark named "X"`)
-    expect run_command("book list --add-runs list")
-      == refusal(1, "list:1: there's no column named from")
+    expect run_on_four("--retire X") == refusal(1, `--retire: there's no benchmark named "X"`)
+    expect run_on_four("--add-runs list") == refusal(1, "list:1: there's no column named from")
 
     for factor in ["first", "fourth=1", "first=-1", "first=1000.001", "first=0.0001"] {
-      outcome = run_command("book list --tolerance {factor}")
+      outcome = run_on_four("--tolerance {factor}")
       expect outcome.exit_code == 2 and outcome.stderr.contains("as in second=6.5")
     }
   })
 }
 
 // The sample survey, and variations on it.
-
-const sample_book: Str = embed "../../sample/field_book.csv"
-const sample_list: Str = embed "../../sample/published.csv"
-const sample_report: Str = embed "../../sample/report.txt"
-
-fn run_on(book: Str, list: Str, options: Str = "") -> CommandResult {
-  write_file("book", book)
-  write_file("list", list)
-  run_command("book list {options}")
-}
 
 fn with_reference_mark(length: Str) -> CommandResult {
   run_on("{sample_book}DEPOT,RM1,0.3120,{length},second\n", "{sample_list}RM1,,\n")
@@ -148,10 +121,6 @@ test "a run of just 0.2 km isn't a short tie" with scenarios {
   })
 }
 
-fn part_line(part: Int) -> Text {
-  "Part {part} is joined to no other part, so its marks are confirmed only against each other.\n"
-}
-
 test "a second part brings on the line about parts only if it has a run" with scenarios {
   with_tool(() => {
     lone_mark = run_on(sample_book, "{sample_list}OLD,50,\n").stdout
@@ -162,15 +131,6 @@ test "a second part brings on the line about parts only if it has a run" with sc
       "\n5 confirmed, 1 disturbed, 3 unsettled; 5 held fixed\n{part_line(1)}"
     )
   })
-}
-
-const hanging = "disturbed: hangs on an unchecked run"
-
-// Runs the command on a line of marks, whose last three are all published 0.5 m too low.
-fn run_on_line(options: Str = "") -> CommandResult {
-  list = "name,height_m\nA,100\nB,101\nC,102\nD,103\nLINK,\nX,104.5\nY,105.5\nZ,106.5\n"
-  ends = ["A,B", "B,C", "C,D", "D,LINK", "LINK,X", "X,Y", "Y,Z"]
-  run_on(run_header + ends.map(pair => "{pair},1,1,second\n").join(""), list, options)
 }
 
 test "a retirement that cuts off some marks is pointed out, before the changes" with scenarios {
@@ -210,7 +170,7 @@ test "empty rows are skipped in both files" with scenarios {
 test "empty rows are skipped in added runs" with scenarios {
   with_tool(() => {
     write_file("more", ",\n{run_header},,,,\nD,C,-1.012,1,first\n,,,,,,,\n")
-    expect ending_with("--add-runs more") == cleared
+    expect ending_of(run_on_four("--add-runs more")) == cleared
   })
 }
 
@@ -233,8 +193,6 @@ test "a no-break space is trimmed as any space is" with scenarios {
 }
 
 // Ditto marks.
-
-const loop_list = "name,height_m\nA,10\nB,11\nC,12\n"
 
 // Returns a loop whose last run is 100 mm out, with these notes just as they're typed.
 fn noted_book(first: Str, second: Str, third: Str) -> Text {
@@ -260,7 +218,7 @@ test "two ditto marks get a field book refused, however it's given" with scenari
   with_tool(() => {
     for typed in [book, book.replace("\n", "\r\n"), noted_book("windy", `" `, `"`), notes_first] {
       expect run_on(typed, loop_list) == ditto_refusal("book:3")
-      expect run_command("book list --csv") == ditto_refusal("book:3")
+      expect run_on(typed, loop_list, "--csv") == ditto_refusal("book:3")
 
       write_file("more", typed)
       for option in ["--add-runs", "--leave-out"] {
@@ -305,28 +263,15 @@ test "every run of the sample passes, whatever the tolerances are" with scenario
 
     """
   with_tool(() => {
-    expect run_on(sample_book, sample_list) == CommandResult { stdout: sample_report }
-    expect run_command("book list --all-runs")
-      == CommandResult { stdout: "{sample_report}\n{table}" }
-    expect ending_with("--all-runs --tolerance second=1") == table
+    expect run_on_sample() == CommandResult { stdout: sample_report }
+    expect run_on_sample("--all-runs") == CommandResult { stdout: "{sample_report}\n{table}" }
+    expect ending_of(run_on_sample("--all-runs --tolerance second=1")) == table
   })
 }
 
-// Returns the marks, the figures and the word of each run that's shown.
-fn checks_in(outcome: CommandResult) -> List<Text> {
-  rows = outcome.stdout.lines().map(line => line.words().list())
-  rows
-    .filter(row => row.size == 9 and Order.from_name(row[7]) is not none)
-    .map(row => "{row[0]} {row[1]} {row[5]} {row[6]} {row[8]}")
-}
-
-fn misbooked_sample() -> Text { sample_book.replace("-3.4830", "-3.5830") }
-
-const doubt_line = "Part 1 has runs that don't close, so its verdicts are in doubt."
-
 test "a misbooked rise is the one suspect" with scenarios {
   with_tool(() => {
-    outcome = run_on(misbooked_sample(), sample_list)
+    outcome = run_on(misbooked_book, sample_list)
     bridge = outcome.stdout.lines()[1].words().list()
     expect outcome.exit_code == 0 and bridge[4] == "+40.003" and bridge[6..] == ["disturbed"]
     expect outcome.stdout.cut_text("\n\n").1 == """
@@ -338,8 +283,9 @@ test "a misbooked rise is the one suspect" with scenarios {
 
       """
 
-    expect ending_with("--all-runs").starts_with("{doubt_line}\nFrom")
-    checks = checks_in(run_command("book list --all-runs"))
+    all_runs = run_on(misbooked_book, sample_list, "--all-runs")
+    expect ending_of(all_runs).starts_with("{doubt_line}\nFrom")
+    checks = checks_in(all_runs)
     expect checks.map(check => check.cut_last(' ').1 else "")
       == ["fails", "suspect", "fails", "passes", "passes", "fails", "passes", "fails", "fails"]
     expect checks[0] == "BRIDGE COURT -82.767 20.774 fails"
@@ -360,22 +306,12 @@ test "one micrometre makes suspects of a whole loop" with scenarios {
   })
 }
 
-fn run_on_repeats(options: Str) -> CommandResult {
-  book = "{run_header}A,B,1,1,first\nA,B,1.03,1,first\nB,A,-1.03,1,first\n"
-  run_on(book, "name,height_m\nA,10\nB,11\n", options)
-}
-
 test "of three runs between two marks, the odd one is the suspect" with scenarios {
   with_tool(() => {
     expect checks_in(run_on_repeats("")) == ["A B -30.000 4.899 suspect"]
     expect checks_in(run_on_repeats("--all-runs"))
       == ["A B -30.000 4.899 suspect", "A B +15.000 4.899 fails", "A B +15.000 4.899 fails"]
   })
-}
-
-fn run_on_spur(options: Str = "") -> CommandResult {
-  book = "{run_header}A,B,1,1,second\nB,C,1,1,second\nC,D,1,1,second\n"
-  run_on(book, "name,height_m\nA,10\nB,11.1\nC,12\nD,13.2\n", options)
 }
 
 test "a spur's runs are unchecked until they're leveled again" with scenarios {
@@ -397,12 +333,6 @@ test "a spur's runs are unchecked until they're leveled again" with scenarios {
       "C D 0.000 11.314 passes",
     ]
   })
-}
-
-fn verdicts_in(outcome: CommandResult) -> List<Text> {
-  table = outcome.stdout.cut_text("\n\n").0.lines()
-  column = table[0].find_bytes("Verdict") else panic("a report has a column of verdicts")
-  table[1..].map(row => Text(row[column..]))
 }
 
 test "a disturbed mark hangs on its spur until that's leveled again" with scenarios {
@@ -437,7 +367,7 @@ test "lengths that are booked in metres bring a warning" with scenarios {
       "\n6 confirmed, 0 disturbed, 1 unsettled; 6 held fixed\n{warning}"
     )
 
-    saved = run_command("book list --csv")
+    saved = run_on(book, sample_list, "--csv")
     expect saved.exit_code == 0 and saved.stderr == warning
     expect saved.stdout.contains("\nMILL,1,95.167000,95.123133,43.867,448.999,confirmed,yes,\n")
   })
@@ -445,38 +375,33 @@ test "lengths that are booked in metres bring a warning" with scenarios {
 
 test "only a run of more than 100 km is warned of, and the first of two that tie" with scenarios {
   book = "{run_header}C,B,-1,100.000001,second\nB,A,-1,100.000001,second\nP,Q,1,100,second\n"
+  list = "{loop_list}P,20\nQ,21\n"
   with_tool(() => {
-    expect run_on(book, "{loop_list}P,20\nQ,21\n").stdout.cut_text("\n\n").1
+    expect run_on(book, list).stdout.cut_text("\n\n").1
       == "5 confirmed, 0 disturbed, 0 unsettled; 3 held fixed\n{part_line(1)}{part_line(2)}"
         + metres_line("100.000001", "A", "B")
 
-    retired = run_command("book list --retire B")
+    retired = run_on(book, list, "--retire B")
     expect retired.exit_code == 0 and not retired.stdout.contains("metres")
   })
 }
 
 // Runs that are added twice.
 
-const sample_new_runs: Str = embed "../../sample/new_runs.csv"
-
-fn already_there(place: Str) -> CommandResult {
-  refusal(1, "{place}: every run in this file is already in the network")
-}
-
 test "a file of runs that are all there already is refused" with scenarios {
   with_tool(() => {
     book = sample_book.replace("-1.0265", "-0.9935")
     expect run_on(book, sample_list).stdout.count("  suspect\n") == 3
-    expect run_command("book list --add-runs book") == already_there("book:2")
-    expect run_on(sample_book, sample_list, "--add-runs book") == already_there("book:2")
+    expect run_on(book, sample_list, "--add-runs book") == already_there("book:2")
+    expect run_on_sample("--add-runs book") == already_there("book:2")
 
     write_file("new", sample_new_runs)
-    expect run_command("book list --add-runs new").exit_code == 0
-    expect run_command("book list --add-runs new --add-runs new") == already_there("new:2")
+    expect run_on_sample("--add-runs new").exit_code == 0
+    expect run_on_sample("--add-runs new --add-runs new") == already_there("new:2")
 
     write_file("one", "{run_header}COURT,DEPOT,-2.3532,1.6,second\n")
-    expect run_command("book list --add-runs one") == already_there("one:2")
-    expect run_command("book list --add-runs one --csv") == already_there("one:2")
+    expect run_on_sample("--add-runs one") == already_there("one:2")
+    expect run_on_sample("--add-runs one --csv") == already_there("one:2")
   })
 }
 
@@ -488,8 +413,7 @@ test "a file with any new run is added whole, and so is one with no runs" with s
       ("", 9),
     ] {
       write_file("more", run_header + rows)
-      expect checks_in(run_on(sample_book, sample_list, "--all-runs --add-runs more")).size
-        == run_count
+      expect checks_in(run_on_sample("--all-runs --add-runs more")).size == run_count
     }
   })
 }
@@ -500,12 +424,12 @@ test "leaving out a misbooked run clears its mark, and so does leveling it again
   change = "Changed  Before     After\nBRIDGE   disturbed  confirmed, held fixed\n"
   with_tool(() => {
     write_file("bad", "{run_header}BRIDGE,DEPOT,3.583,2.4,second\n")
-    without = run_on(misbooked_sample(), sample_list, "--leave-out bad").stdout
+    without = run_on(misbooked_book, sample_list, "--leave-out bad").stdout
     expect without.lines()[1].words().get(4) == "-1.533"
     expect without.ends_with(" held fixed\n\n{change}") and without.count("\n\n") == 2
 
     write_file("again", "{run_header}DEPOT,BRIDGE,-3.4830,2.4,second\n")
-    expect run_command("book list --leave-out bad --add-runs again")
+    expect run_on(misbooked_book, sample_list, "--leave-out bad --add-runs again")
       == CommandResult { stdout: "{sample_report}\n{change}" }
   })
 }
@@ -538,9 +462,8 @@ test "a row is refused if no such run remains" with scenarios {
 test "runs are left out after they're added, and before marks are retired" with scenarios {
   with_tool(() => {
     write_file("more", "{run_header}D,C,-1.012,1,first\n")
-    expect ending_with("--leave-out more --add-runs more") == "No verdict changes.\n"
-    expect run_command("book list --retire D --leave-out more --add-runs more")
-      == run_command("book list --retire D")
+    expect ending_of(run_on_four("--leave-out more --add-runs more")) == "No verdict changes.\n"
+    expect run_on_four("--retire D --leave-out more --add-runs more") == run_on_four("--retire D")
   })
 }
 
@@ -582,7 +505,7 @@ fn just_csv(rows: Str) -> CommandResult { CommandResult { stdout: "{csv_header}{
 
 test "the sample's CSV can be given back as its published list" with scenarios {
   with_tool(() => {
-    outcome = run_on(sample_book, sample_list, "--csv")
+    outcome = run_on_sample("--csv")
     expect outcome == just_csv(sample_rows)
     expect run_on(sample_book, outcome.stdout) == CommandResult { stdout: sample_report }
   })
@@ -592,8 +515,8 @@ test "the CSV is the same by a tolerance that's in force and by a new one" with 
   rows =
     sample_rows.replace("11.385", "12.394").replace("14.199,disturbed,no", "47.329,confirmed,yes")
   with_tool(() => {
-    expect run_on(sample_book, sample_list, "--csv --tolerance third=40") == just_csv(rows)
-    expect run_on(sample_book, sample_list, "--csv --new-tolerance third=40") == just_csv(rows)
+    expect run_on_sample("--csv --tolerance third=40") == just_csv(rows)
+    expect run_on_sample("--csv --new-tolerance third=40") == just_csv(rows)
   })
 }
 
@@ -608,7 +531,7 @@ test "the CSV is of the changed network, with no list of changes" with scenarios
 
     """
   with_tool(() => {
-    expect run_on(sample_book, sample_list, "--csv --retire MILL") == just_csv(rows)
+    expect run_on_sample("--csv --retire MILL") == just_csv(rows)
   })
 }
 
@@ -652,11 +575,13 @@ test "with no benchmarks, the CSV is just its header" with scenarios {
 
 test "a refusal prints no CSV" with scenarios {
   with_tool(() => {
-    both = run_on(sample_book, sample_list, "--csv --all-runs")
+    both = run_on_sample("--csv --all-runs")
     expect both.exit_code == 2 and both.stdout == ""
     expect both.stderr.contains("--csv can't be used with --all-runs")
-    expect run_command("book list --csv --retire NOWHERE")
+    expect run_on_sample("--csv --retire NOWHERE")
       == refusal(1, `--retire: there's no benchmark named "NOWHERE"`)
+
+    write_file("book", sample_book)
     expect run_command("book x --csv") == refusal(2, `"x": no such file or folder`)
   })
 }
@@ -672,7 +597,7 @@ test "with the CSV, the lines about parts are on standard error" with scenarios 
 
 test "with the CSV, the warning and its suspects are on standard error" with scenarios {
   with_tool(() => {
-    outcome = run_on(misbooked_sample(), sample_list, "--csv")
+    outcome = run_on(misbooked_book, sample_list, "--csv")
     expect outcome.exit_code == 0 and outcome.stdout.lines().size == 8
     expect outcome.stderr == """
       {doubt_line}
@@ -717,23 +642,23 @@ test "a changed network is reported as edited files would be" (given: SomeOption
       AddedRun { from: Mark.all[at], to: Mark.all[at + 1], error: 0, order: Order.all[at] }
     })
 
-    write_file("book", field_book(runs))
-    var command = "book list", marks = Set.of(Mark.all)
+    book = field_book(runs)
+    var options = "", marks = Set.of(Mark.all)
     var ever_added = copy runs, repeated_files = List<Text>()
     var factors = Map<Order, Int>(), new_factors = Map<Order, Int>()
     for at, option in given {
       match option {
         :in_force(order, factor) => {
-          command.add(" --tolerance {order.name}={factor}")
+          options.add(" --tolerance {order.name}={factor}")
           factors[order] = factor
         }
         :new_tolerance(order, factor) => {
-          command.add(" --new-tolerance {order.name}={factor}")
+          options.add(" --new-tolerance {order.name}={factor}")
           new_factors[order] = factor
         }
         :add_runs(added) => {
           write_file("more{at}", field_book(added))
-          command.add(" --add-runs more{at}")
+          options.add(" --add-runs more{at}")
           runs.extend(added)
 
           // Every file is added before any run is left out.
@@ -749,18 +674,18 @@ test "a changed network is reported as edited files would be" (given: SomeOption
           run = runs.remove(Int(choice) % runs.size)
           turned = AddedRun { ..run, from: run.to, to: run.from, error: -run.error }
           write_file("less{at}", field_book([if is_turned { turned } else { run }]))
-          command.add(" --leave-out less{at}")
+          options.add(" --leave-out less{at}")
         }
         :retire(mark) => {
-          command.add(" --retire {mark.label()}")
+          options.add(" --retire {mark.label()}")
           _ = marks.swap_remove(mark)
         }
       }
     }
 
     flag = if all_runs { " --all-runs" } else { "" }
-    changed = run_command("{command}{flag}")
-    changed_csv = run_command("{command} --csv")
+    changed = run_on(book, four_list, "{options}{flag}")
+    changed_csv = run_on(book, four_list, "{options} --csv")
     if repeated_files.first() is some(file) {
       expect changed == already_there("{file}:2") and changed_csv == changed
       return
@@ -768,11 +693,11 @@ test "a changed network is reported as edited files would be" (given: SomeOption
 
     heights = ["10", "11", "12", "13.012"]
     rows = marks.map(mark => "{mark.label()},{heights[Int(mark)]}\n")
-    write_file("list", "name,height_m\n{rows.join("")}")
-    write_file("book", field_book(runs.filter(run => marks.has(run.from) and marks.has(run.to))))
+    edited_list = "name,height_m\n{rows.join("")}"
+    edited_book = field_book(runs.filter(run => marks.has(run.from) and marks.has(run.to)))
     for order, factor in new_factors { factors[order] = factor }
-    tolerances = factors.map((order, factor) => " --tolerance {order.name}={factor}")
-    edited = run_command("book list{tolerances.join("")}{flag}")
+    tolerances = factors.map((order, factor) => " --tolerance {order.name}={factor}").join("")
+    edited = run_on(edited_book, edited_list, "{tolerances}{flag}")
 
     expect changed.exit_code == 0 and edited.exit_code == 0
     expect changed.stdout.starts_with(edited.stdout)
@@ -780,8 +705,7 @@ test "a changed network is reported as edited files would be" (given: SomeOption
     expect rest == "" or rest == "\nNo verdict changes.\n" or rest.starts_with("\nChanged  ")
 
     expect changed_csv.exit_code == 0
-    expect changed_csv == run_command("book list{tolerances.join("")} --csv")
-    write_file("saved", changed_csv.stdout)
-    expect run_command("book saved{tolerances.join("")}{flag}") == edited
+    expect changed_csv == run_on(edited_book, edited_list, "{tolerances} --csv")
+    expect run_on(edited_book, changed_csv.stdout, "{tolerances}{flag}") == edited
   })
 }
