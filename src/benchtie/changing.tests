@@ -2,9 +2,9 @@
 import benchtie/tolerance { Millimetres, Order }
 import server/scenarios { CommandResult, write_file }
 import ./commands {
-  already_there, checks_in, cleared, ending_of, four_list, misbooked_book, refusal, run_header,
-  run_on, run_on_four, run_on_repeats, run_on_sample, sample_book, sample_list, sample_new_runs,
-  sample_report, with_tool,
+  already_there, bad_rise, checks_in, cleared, ending_of, four_list, loop_list, misbooked_book,
+  refusal, run_header, run_on, run_on_four, run_on_repeats, run_on_sample, sample_book, sample_list,
+  sample_new_runs, sample_report, with_tool,
 }
 
 test "a new tolerance is compared with the one in force" with scenarios {
@@ -86,6 +86,26 @@ test "a file with any new run is added whole, and so is one with no runs" with s
   })
 }
 
+test "a mistake in an added file is named ahead of its runs being there already" with scenarios {
+  book = "{run_header}A,B,1,1,second\n"
+  with_tool(() => {
+    write_file("more", "{book}A,B,up,1,second\n")
+    expect run_on(book, loop_list, "--add-runs more") == bad_rise("more:3")
+  })
+}
+
+test "a new run to a mark with no height can tighten a tolerance" with scenarios {
+  with_tool(() => {
+    write_file("more", "{run_header}DEPOT,TBM2,0.5,0.5,second\n")
+    outcome = run_on(sample_book, "{sample_list}TBM2,,\n", "--add-runs more")
+    expect outcome.stdout.contains(
+      "\nDEPOT         1   101.909000  101.895814      +13.186         5.657  disturbed\n"
+    )
+    expect ending_of(outcome)
+      == "Changed  Before                 After\nDEPOT    confirmed, held fixed  disturbed\n"
+  })
+}
+
 // Leaving runs out.
 
 fn no_run_remains(place: Str, from: Str, to: Str) -> CommandResult {
@@ -124,6 +144,14 @@ test "a row is refused if no such run remains" with scenarios {
     write_file("once", "{run_header}A,B,1,1,first\n")
     expect run_on_repeats("--leave-out once --leave-out once") == no_run_remains("once:2", "A", "B")
     expect run_on_repeats("--leave-out x") == refusal(2, `"x": no such file or folder`)
+  })
+}
+
+test "a run that isn't there is named ahead of a mistake in a later row" with scenarios {
+  with_tool(() => {
+    write_file("less", "{run_header}A,B,2,1,second\nA,B,up,1,second\n")
+    expect run_on("{run_header}A,B,1,1,second\n", loop_list, "--leave-out less")
+      == no_run_remains("less:2", "A", "B")
   })
 }
 

@@ -97,3 +97,10 @@ pub fn refusal(exit_code: u8, message: Str) -> CommandResult {
 pub fn already_there(place: Str) -> CommandResult {
   refusal(1, "{place}: every run in this file is already in the network")
 }
+
+pub fn bad_rise(place: Str) -> CommandResult {
+  refusal(
+    1,
+    "{place}: rise_m is \"up\", but must be a number from -20000 to 20000, with at most 6 decimals",
+  )
+}

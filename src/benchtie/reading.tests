@@ -1,8 +1,8 @@
 // How the command reads its files, and which it refuses.
 import server/scenarios { CommandResult, run_command, write_file }
 import ./commands {
-  checks_in, cleared, ending_of, four_book, four_list, loop_list, refusal, run_header, run_on,
-  run_on_four, sample_book, sample_list, sample_report, with_tool,
+  bad_rise, checks_in, cleared, ending_of, four_book, four_list, loop_list, refusal, run_header,
+  run_on, run_on_four, sample_book, sample_list, sample_report, verdicts_in, with_tool,
 }
 
 test "a bad or missing file is named, and nothing is reported" with scenarios {
@@ -14,6 +14,23 @@ test "a bad or missing file is named, and nothing is reported" with scenarios {
     expect run_command("list book") == refusal(1, "book:1: there's no column named name")
     expect run_command("book x") == refusal(2, `"x": no such file or folder`)
     expect run_command("book").exit_code == 2
+  })
+}
+
+test "of several mistakes, the first to be looked for is the one that's named" with scenarios {
+  with_tool(() => {
+    // Every row's cells are counted before any row is read.
+    expect run_on("{run_header}A,X,1,1,second\nA,B,1,1\n", loop_list)
+      == refusal(1, "book:3: a row has a different number of cells than the header")
+
+    // Then each row is read and added in turn, its figures before its marks.
+    expect run_on("{run_header}A,X,1,1,second\nA,B,up,1,second\n", loop_list)
+      == refusal(1, `book:2: there's no benchmark named "X"`)
+    expect run_on("{run_header}A,X,up,0,4th\n", loop_list) == bad_rise("book:2")
+
+    write_file("twice", "{loop_list}A,10\n")
+    expect run_command("missing twice")
+      == refusal(1, `twice:5: there's already a benchmark named "A"`)
   })
 }
 
@@ -103,5 +120,14 @@ test "other notes of several lines are read" with scenarios {
       "A C +100.000 13.856 suspect",
       "B C -100.000 13.856 suspect",
     ]
+  })
+}
+
+test "properly quoted notes are refused if they look like two dittos on one line" with scenarios {
+  header = "name,height_m,a,b,c\n"
+  with_tool(() => {
+    expect run_on(run_header, "{header}A,1,\",\",\",x\",\"\n\"\n") == ditto_refusal("list:2")
+    expect verdicts_in(run_on(run_header, "{header}A,1,\",x\",\",x\",\"\n\"\n"))
+      == ["unsettled: no run touches it"]
   })
 }
