@@ -6,7 +6,8 @@ import unicode
 import ./benchtie { Finding, Report, Verdict }
 import ./changes { Change, Status }
 import ./checking { CheckedRun }
-import ./tolerance { Length, Metres, Millimetres }
+import ./tolerance { Metres, Millimetres }
+import ./warnings
 
 // The section on runs is there only if there are suspects, and lists only those, unless `all_runs`
 // asks for every run.
@@ -41,26 +42,20 @@ pub fn warnings_text(report: Report) -> Text {
 }
 
 fn lines_about_parts(report: Report) -> Text {
-  findings = report.findings
   var text = ""
-
-  // Another of the largest sets would give other heights, so nobody should build on these unwarned.
-  tied_parts = Set.of(findings.filter(is_contested).map(each => each.part))
-  for part in tied_parts.keys().sorted() {
+  for part in warnings.contested_parts(report.findings) {
     text.add(
       "In part {part}, several sets tie for largest. Its figures are by the lowest of them.\n"
     )
   }
 
-  // All of a part's marks may be out by the same amount, and nothing in the report would show it.
-  for part in cut_off_parts(findings) {
+  for part in warnings.cut_off_parts(report.findings) {
     text.add(
       "Part {part} is joined to no other part, so its marks are confirmed only against each other.\n"
     )
   }
 
-  // Lengths in metres make the tolerances so loose that a mark that has moved can be held fixed.
-  for run in overlong_runs(report.runs) {
+  for run in warnings.overlong_runs(report.runs) {
     text.add("Part {run.part} has a run of {run.observation.length} km, ")
     text.add("from {as_in_table(run.from)} to {as_in_table(run.to)}. ")
     text.add("Check that its lengths aren't in metres.\n")
@@ -72,75 +67,16 @@ fn lines_about_parts(report: Report) -> Text {
 // A table replaces control characters, so that a name can't break a line or drive a terminal.
 fn as_in_table(name: Str) -> Text { unicode.format_table([[name]], []).trim_suffix("\n") }
 
-const longest_likely_run: Length = 100
-
-// True if no run in its part is longer than the one at `at`, and none before it is as long.
-spec fn is_first_longest(runs: [CheckedRun], at: Int) -> Bool {
-  0 <= at < runs.size and every position, other in runs {
-    other.part != runs[at].part
-      or other.observation.length < runs[at].observation.length
-      or (other.observation.length == runs[at].observation.length and position >= at)
-  }
-}
-
-// Returns the longest run of each part that has an unlikely one, in order of part.
-fn overlong_runs(runs: [CheckedRun]) -> List<CheckedRun> {
-  claim every run in runs {
-    if run.observation.length > 100 { result.any(picked => picked.part == run.part) }
-  }
-
-  claim every picked in result {
-    picked.observation.length > 100
-      and any at in 0..runs.size { runs[at] == picked and is_first_longest(runs, at) }
-  }
-
-  claim every later in 0..result.size {
-    every earlier in 0..later { result[earlier].part < result[later].part }
-  }
-
-  var longest = Map<Size, Size>()
-  for at, run in runs {
-    invariant every part, best in longest {
-      is_first_longest(runs[..at], best)
-        and runs[best].part == part
-        and runs[best].observation.length > 100
-    }
-
-    invariant every done in 0..at {
-      if runs[done].observation.length > 100 { longest.has(runs[done].part) }
-    }
-
-    to_beat =
-      longest.get(run.part).map(best => runs[best].observation.length) else longest_likely_run
-    if run.observation.length > to_beat { longest[run.part] = at }
-  }
-
-  longest.keys().sorted().map(part => runs[longest[part]])
-}
-
 fn section_on_runs(runs: [CheckedRun], all_runs: Bool) -> Text {
   shown = runs.filter(run => all_runs or run.outcome == :suspect)
   if not all_runs and shown.is_empty() { return "" }
 
   var text = ""
-  for part in parts_in_doubt(runs) {
+  for part in warnings.parts_in_doubt(runs) {
     text.add("Part {part} has runs that don't close, so its verdicts are in doubt.\n")
   }
 
   text + table_of_runs(shown)
-}
-
-// Returns the parts that have a suspect, in order.
-fn parts_in_doubt(runs: [CheckedRun]) -> List<Size> {
-  claim every part: Size {
-    result.has(part) == runs.any(run => run.part == part and run.outcome == :suspect)
-  }
-
-  claim every later in 0..result.size {
-    every earlier in 0..later { result[earlier] < result[later] }
-  }
-
-  Set.of(runs.filter(run => run.outcome == :suspect).map(run => run.part)).keys().sorted()
 }
 
 fn table_of_runs(runs: [CheckedRun]) -> Text {
@@ -178,51 +114,6 @@ fn row_of_run(run: CheckedRun) -> List<Text> {
   ]
 }
 
-// A part is connected, and a run joins two different marks, so it has runs if it has two marks.
-spec fn has_runs(findings: [Finding], part: Size) -> Bool {
-  findings.count(each => each.part == part) >= 2
-}
-
-spec fn is_divided(findings: [Finding]) -> Bool {
-  any a in findings {
-    any b in findings {
-      a.part != b.part and has_runs(findings, a.part) and has_runs(findings, b.part)
-    }
-  }
-}
-
-// If two or more parts have runs, returns those that have a confirmed mark, in order.
-fn cut_off_parts(findings: [Finding]) -> List<Size> {
-  claim every part: Size {
-    result.has(part)
-      == (is_divided(findings)
-        and findings.any(each => each.part == part and each.verdict == :confirmed))
-  }
-
-  claim every later in 0..result.size {
-    every earlier in 0..later { result[earlier] < result[later] }
-  }
-
-  var mark_counts = Map<Size, Int>()
-  for done, finding in findings {
-    invariant every part: Size {
-      (mark_counts.get(part) else 0) == findings[..done].count(each => each.part == part)
-    }
-
-    mark_counts.increment(finding.part)
-  }
-
-  with_runs = findings.filter(each => mark_counts[each.part] >= 2)
-  prove every finding in with_runs { findings.has(finding) and has_runs(findings, finding.part) }
-  if with_runs.all(each => each.part == with_runs[0].part) { return [] }
-  prove is_divided(findings)
-  Set.of(findings.filter(each => each.verdict == :confirmed).map(each => each.part)).keys().sorted()
-}
-
-fn is_contested(finding: Finding) -> Bool {
-  finding.verdict == :unsettled and finding.grounds is :compared(_)
-}
-
 fn row_of(finding: Finding) -> List<Text> {
   (residual, allowed) = if finding.grounds is :compared(comparison) {
     (signed(comparison.residual), "{comparison.tolerance}")
@@ -250,7 +141,7 @@ fn verdict_text(finding: Finding) -> Text {
 // The CSV doesn't quote a remark, so none may have a comma.
 fn remark(finding: Finding) -> Str? {
   match finding.grounds {
-    :compared(_) if is_contested(finding) => "in only some of the largest sets"
+    :compared(_) if warnings.is_contested(finding) => "in only some of the largest sets"
     :compared(_) if finding.is_hanging => "hangs on an unchecked run"
     :compared(_) => none
     :no_height => "no published height"
