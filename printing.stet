@@ -29,16 +29,19 @@ pub fn report_text(report: Report, all_runs: Bool = false) -> Text {
   counts =
     Verdict.all.map(verdict => "{findings.count(each => each.verdict == verdict)} {verdict.name}")
   held = findings.count(each => each.is_held)
-  text = "{table}\n{counts.join(", ")}; {held} held fixed\n{lines_about_parts(report)}"
-  section = section_on_runs(report.runs, all_runs)
-  if section.is_empty() { text } else { "{text}\n{section}" }
+  "{table}\n{counts.join(", ")}; {held} held fixed\n{after_counts(report, all_runs)}"
 }
 
 // Returns what the report says after its counts, which is empty if there's nothing to warn of.
 pub fn warnings_text(report: Report) -> Text {
+  after_counts(report, all_runs: false).trim_prefix("\n")
+}
+
+// A blank line comes before the section on runs, even if no lines about parts do.
+fn after_counts(report: Report, all_runs: Bool) -> Text {
   lines = lines_about_parts(report)
-  section = section_on_runs(report.runs, all_runs: false)
-  if lines.is_empty() or section.is_empty() { lines + section } else { "{lines}\n{section}" }
+  section = section_on_runs(report.runs, all_runs)
+  if section.is_empty() { lines } else { "{lines}\n{section}" }
 }
 
 fn lines_about_parts(report: Report) -> Text {
@@ -96,7 +99,7 @@ fn table_of_runs(runs: [CheckedRun]) -> Text {
 
 fn row_of_run(run: CheckedRun) -> List<Text> {
   (misclosure, allowed) = if run.closure is some(closure) {
-    (signed(closure.misclosure), "{closure.allowance}")
+    (Notation.report.signed(closure.misclosure), "{closure.allowance}")
   } else {
     ("-", "-")
   }
@@ -115,27 +118,18 @@ fn row_of_run(run: CheckedRun) -> List<Text> {
 }
 
 fn row_of(finding: Finding) -> List<Text> {
-  (residual, allowed) = if finding.grounds is :compared(comparison) {
-    (signed(comparison.residual), "{comparison.tolerance}")
-  } else {
-    ("-", "-")
-  }
-
-  [
-    finding.name,
-    "{finding.part}",
-    height_text(finding.published, absent: "-"),
-    height_text(finding.adjusted, absent: "-"),
-    residual,
-    allowed,
-    verdict_text(finding),
-  ]
+  var cells = first_cells(finding, :report)
+  cells.push(verdict_text(finding))
+  cells
 }
 
 fn verdict_text(finding: Finding) -> Text {
-  verdict = finding.verdict.name
-  if finding.is_held { return "{verdict}, held fixed" }
-  if remark(finding) is some(words) { "{verdict}: {words}" } else { verdict }
+  status = status_text(Status { verdict: finding.verdict, is_held: finding.is_held })
+  if not finding.is_held and remark(finding) is some(words) { "{status}: {words}" } else { status }
+}
+
+fn status_text(status: Status) -> Text {
+  if status.is_held { "{status.verdict.name}, held fixed" } else { status.verdict.name }
 }
 
 // The CSV doesn't quote a remark, so none may have a comma.
@@ -150,12 +144,36 @@ fn remark(finding: Finding) -> Str? {
   }
 }
 
-fn height_text(height: Metres?, absent: Str) -> Text {
-  if height is some(metres) { "{metres}" } else { absent }
+// How the report and the CSV differ in writing a figure that's absent, or one that's above zero.
+table Notation | absent: Str | plus: Str {
+  report       | "-"         | "+"
+  csv          | ""          | ""
 }
 
-fn signed(residual: Millimetres) -> Text {
-  if residual > 0 { "+{residual}" } else { "{residual}" }
+fn Notation.height(self, height: Metres?) -> Text {
+  if height is some(metres) { "{metres}" } else { @absent }
+}
+
+fn Notation.signed(self, figure: Millimetres) -> Text {
+  if figure > 0 { "{@plus}{figure}" } else { "{figure}" }
+}
+
+// Returns the cells that come before a benchmark's verdict, in the report and in the CSV alike.
+fn first_cells(finding: Finding, notation: Notation) -> List<Text> {
+  (residual, allowed): (Text, Text) = if finding.grounds is :compared(comparison) {
+    (notation.signed(comparison.residual), "{comparison.tolerance}")
+  } else {
+    (notation.absent, notation.absent)
+  }
+
+  [
+    if notation == :csv { csv_name(finding.name) } else { finding.name },
+    "{finding.part}",
+    notation.height(finding.published),
+    notation.height(finding.adjusted),
+    residual,
+    allowed,
+  ]
 }
 
 const csv_header = "name,part,height_m,adjusted_m,residual_mm,tolerance_mm,verdict,held,remark\n"
@@ -165,28 +183,12 @@ const csv_header = "name,part,height_m,adjusted_m,residual_mm,tolerance_mm,verdi
 pub fn csv_text(report: Report) -> Text { csv_header + report.findings.map(csv_row).join("") }
 
 fn csv_row(finding: Finding) -> Text {
-  (residual, allowed) = if finding.grounds is :compared(comparison) {
-    ("{comparison.residual}", "{comparison.tolerance}")
-  } else {
-    ("", "")
-  }
-
-  cells: List<Text> = [
-    name_cell(finding.name),
-    "{finding.part}",
-    height_text(finding.published, absent: ""),
-    height_text(finding.adjusted, absent: ""),
-    residual,
-    allowed,
-    finding.verdict.name,
-    if finding.is_held { "yes" } else { "no" },
-    remark(finding) else "",
-  ]
-  "{cells.join(",")}\n"
+  held = if finding.is_held { "yes" } else { "no" }
+  "{first_cells(finding, :csv).join(",")},{finding.verdict.name},{held},{remark(finding) else ""}\n"
 }
 
 // A `csv.Writer` would also quote a name that starts with a byte-order mark.
-fn name_cell(name: Str) -> Text {
+fn csv_name(name: Str) -> Text {
   needs_quotes = name.bytes.any(byte => byte is ',' | '"' | '\n' | '\r')
   if needs_quotes { "\"{name.replace(`"`, `""`)}\"" } else { name }
 }
@@ -196,13 +198,8 @@ pub fn changes_text(changed: [Change]) -> Text {
   header: List<Text> = ["Changed", "Before", "After"]
   rows: List<List<Text>> = changed.map(change => [
     change.name,
-    status_text(change.before, absent: "not listed"),
-    status_text(change.after, absent: "retired"),
+    change.before.map(status_text) else "not listed",
+    change.after.map(status_text) else "retired",
   ])
   unicode.format_table([header] + rows, [])
-}
-
-fn status_text(status: Status?, absent: Str) -> Text {
-  Status { verdict, is_held } = status else return absent
-  if is_held { "{verdict.name}, held fixed" } else { verdict.name }
 }
