@@ -4,6 +4,7 @@ pub module
 
 part loading_rows
 
+import arrays
 import csv
 import unicode
 import ./dittos
@@ -19,16 +20,15 @@ pub fn add_benchmarks(edit survey: Network, published_list: Str) fails BadInput 
 
   var extended = survey
   for Row { line, cells } in rows_of(published_list, ["name", "height_m"]) {
-    if cells[0].is_empty() { fail BadInput { line, problem: "the name is blank" } }
-    height: Height? = if cells[1].is_empty() {
+    [name, height] = cells
+    if name.is_empty() { fail BadInput { line, problem: "the name is blank" } }
+    published: Height? = if height.is_empty() {
       none
     } else {
-      read_height(line, "height_m", cells[1])
+      read_height(line, "height_m", height)
     }
 
-    extended.add_benchmark(cells[0], height) catch refusal {
-      fail BadInput { line, problem: refusal.message() }
-    }
+    extended.add_benchmark(name, published) catch refusal { fail refused(line, refusal) }
   }
 
   survey = extended
@@ -41,10 +41,14 @@ pub fn add_runs(edit survey: Network, field_book: Str) fails BadInput {
 
   rows = run_rows(field_book)
   var extended = survey, booked = List<BookedRun>()
-  each_run(rows, (from, to, observation) => {
-    extended.add_run(from, to, observation)
-    booked.push(BookedRun { from, to, observation })
-  })
+  for row in rows {
+    run = read_run(row)
+    extended.add_run(run.from, run.to, run.observation) catch refusal {
+      fail refused(row.line, refusal)
+    }
+
+    booked.push(run)
+  }
 
   if rows.first() is some(first) and survey.has_all(booked) {
     fail BadInput { line: first.line, problem: "every run in this file is already in the network" }
@@ -59,29 +63,35 @@ pub fn leave_out_runs(edit survey: Network, field_book: Str) fails BadInput {
   claim if fails { identical(survey, old survey) }
 
   var reduced = survey
-  each_run(
-    run_rows(field_book),
-    (from, to, observation) => reduced.leave_out(from, to, observation),
-  )
+  for row in run_rows(field_book) {
+    run = read_run(row)
+    reduced.leave_out(run.from, run.to, run.observation) catch refusal {
+      fail refused(row.line, refusal)
+    }
+  }
+
   survey = reduced
 }
 
-fn run_rows(field_book: Str) -> List<Row> {
+fn refused(line: Size, refusal: Refusal) -> BadInput {
+  BadInput { line, problem: refusal.message() }
+}
+
+// The rows are left unread, so that a run that the network refuses is named ahead of a bad figure
+// in a later row.
+fn run_rows(field_book: Str) -> List<Row<5>> {
   rows_of(field_book, ["from", "to", "rise_m", "length_km", "order"])
 }
 
-fn each_run(rows: [Row], change: fn(Str, Str, Observation) fails Refusal) fails BadInput {
-  for Row { line, cells } in rows {
-    observation = Observation {
-      rise: read_height(line, "rise_m", cells[2]),
-      length: read_length(line, cells[3]),
-      order: read_order(line, cells[4]),
-    }
-
-    change(cells[0], cells[1], observation) catch refusal {
-      fail BadInput { line, problem: refusal.message() }
-    }
+fn read_run(row: Row<5>) -> BookedRun {
+  [from, to, rise, length, order] = row.cells
+  observation = Observation {
+    rise: read_height(row.line, "rise_m", rise),
+    length: read_length(row.line, length),
+    order: read_order(row.line, order),
   }
+
+  BookedRun { from, to, observation }
 }
 
 fn read_height(line: Size, column: Str, cell: Str) -> Height {
