@@ -2,6 +2,8 @@
 
 pub module
 
+part network_listing, network_rules
+
 import idmap { Groups, Id, IdMap, NamedIdMap }
 import unicode
 import ./tolerance { Height, Length, Order }
@@ -52,55 +54,6 @@ pub fn Refusal.message(self) -> Text {
     :same_ends(name) => "a run can't start and end at \"{name}\""
     :unknown_run(from, to) =>
       "no run from \"{from}\" to \"{to}\" remains with that rise, length and order"
-  }
-}
-
-// What a network holds, as the claims see it.
-
-pub spec fn Network.benchmark(self, name: Str) -> Benchmark? { @marks.get(try @marks.find(name)) }
-
-// True if `run` leads between the marks that have these names, and measured `observation`.
-spec fn Network.has_run(
-  self,
-  run: Id<Observation>,
-  from: Str,
-  to: Str,
-  observation: Observation,
-) -> Bool {
-  @runs.get(run) == observation
-    and @starts.owner_of(run) == @marks.find(from)
-    and @ends.owner_of(run) == @marks.find(to)
-}
-
-// True if `run` is that one, either as it was led, or turned around with its rise negated.
-spec fn Network.has_run_either_way(
-  self,
-  run: Id<Observation>,
-  from: Str,
-  to: Str,
-  observation: Observation,
-) -> Bool {
-  @has_run(run, from, to, observation)
-    or @has_run(run, to, from, Observation { ..observation, rise: -observation.rise })
-}
-
-spec fn Network.touches(self, run: Id<Observation>, mark: Id<Benchmark>) -> Bool {
-  @starts.owner_of(run) == mark or @ends.owner_of(run) == mark
-}
-
-// True if `run` has the same ends and the same observation in both networks.
-spec fn Network.has_same_run(self, other: Network, run: Id<Observation>) -> Bool {
-  @runs.get(run) == other.runs.get(run)
-    and @starts.owner_of(run) == other.starts.owner_of(run)
-    and @ends.owner_of(run) == other.ends.owner_of(run)
-}
-
-// True if every name but this one stands for the same mark, with the same height, in both networks.
-spec fn Network.keeps_other_marks(self, earlier: Network, name: Str) -> Bool {
-  every other: Text {
-    other == name
-      or (@marks.find(other) == earlier.marks.find(other)
-        and @benchmark(other) == earlier.benchmark(other))
   }
 }
 
@@ -263,102 +216,4 @@ pub fn Network.retire(edit self, name: Str) fails Refusal {
   }
 
   _ = @marks.remove(mark)
-}
-
-// A network as plain lists, for computing with. The marks are sorted by name, and each run leads
-// from an earlier mark to a later one. The runs are sorted too, so neither the order in which
-// things were added nor the direction of a run can change how a sum is rounded.
-pub data Listing { marks: List<ListedMark>, runs: List<ListedRun> }
-pub data ListedMark { name: Text, published: Height? }
-
-// `from` and `to` are positions in the listing's marks.
-pub data ListedRun { from: Size, to: Size, observation: Observation } where from < to
-
-// True if `listed` is `run`, either as it was led, or turned around with its rise negated.
-spec fn Network.is_listed_as(
-  self,
-  run: Id<Observation>,
-  listed: ListedRun,
-  marks: [ListedMark],
-) -> Bool {
-  ListedRun { from, to, observation } = listed
-  to < marks.size and @has_run_either_way(run, marks[from].name, marks[to].name, observation)
-}
-
-pub spec fn is_sorted_by_name(marks: [ListedMark]) -> Bool {
-  every later in 0..marks.size {
-    every earlier in 0..later { marks[earlier].name < marks[later].name }
-  }
-}
-
-pub fn Network.listing(self) -> Listing {
-  // It has each benchmark once, with its published height, and no others.
-  claim is_sorted_by_name(result.marks)
-  claim every mark in result.marks {
-    @benchmark(mark.name) == Benchmark { published: mark.published }
-  }
-
-  claim every name: Text {
-    @benchmark(name) is none or any mark in result.marks { mark.name == name }
-  }
-
-  // It has each run as often as the network does, and no others.
-  claim result.runs.size == @runs.size()
-  claim every run in result.runs { run.to < result.marks.size }
-  claim every listed: ListedRun {
-    result.runs.count_of(listed)
-      == @runs.ids().count(run => @is_listed_as(run, listed, result.marks))
-  }
-
-  ids = @marks.by_id.ids().sorted_by(id => @marks.name_of(id)[..])
-  var marks = List<ListedMark>(), positions = Map<Id<Benchmark>, Size>()
-  prove every id in ids { @marks.has(id) }
-  prove every id: Id<Benchmark> {
-    if @marks.has(id) { ids.has(id) }
-  }
-
-  prove every id in ids { @marks.find(@marks.name_of(id)) == id }
-  prove every j in 0..ids.size {
-    every i in 0..j { ids[i] != ids[j] }
-  }
-
-  for position, id in ids {
-    invariant marks.size == position
-    invariant every at, mark in marks {
-      @marks.find(mark.name) == ids[at]
-        and mark.name == @marks.name_of(ids[at])
-        and mark.published == @marks.at(ids[at]).published
-    }
-
-    invariant every at in 0..position { positions.get(ids[at]) == at }
-
-    marks.push(ListedMark { name: @marks.name_of(id), published: @marks.at(id).published })
-    positions[id] = position
-  }
-
-  var runs = List<ListedRun>()
-  for done, run in @runs.ids() {
-    invariant runs.size == done
-    invariant every listed in runs { listed.to < marks.size }
-    invariant every listed: ListedRun {
-      runs.count_of(listed) == @runs.ids()[..done].count(id => @is_listed_as(id, listed, marks))
-    }
-
-    start = @starts.owner_of(run) else panic("every run has a start")
-    end = @ends.owner_of(run) else panic("every run has an end")
-    runs.push(forward_run(positions[start], positions[end], @runs.at(run)))
-  }
-
-  runs.sort_by(ListedRun { from, to, observation } => {
-    (from, to, observation.rise, observation.length, Int(observation.order))
-  })
-
-  Listing { marks, runs }
-}
-
-fn forward_run(start: Size, end: Size, observation: Observation) -> ListedRun {
-  require start != end
-
-  if start < end { return ListedRun { from: start, to: end, observation } }
-  ListedRun { from: end, to: start, observation: observation.reversed() }
 }
