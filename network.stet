@@ -90,10 +90,7 @@ pub fn Network.add_run(edit self, from: Str, to: Str, observation: Observation) 
     }
   }
 
-  start = @find(from)
-  end = @find(to)
-  if start == end { fail Refusal.same_ends(from) }
-
+  (start, end) = @find_ends(from, to)
   run = @runs.add(observation)
   @starts.put(start, run)
   @ends.put(end, run)
@@ -101,6 +98,13 @@ pub fn Network.add_run(edit self, from: Str, to: Str, observation: Observation) 
 
 fn Network.find(self, name: Str) -> Id<Benchmark> {
   @marks.find(name) else fail Refusal.unknown_mark(name)
+}
+
+fn Network.find_ends(self, from: Str, to: Str) -> (Id<Benchmark>, Id<Benchmark>) {
+  start = @find(from)
+  end = @find(to)
+  if start == end { fail Refusal.same_ends(from) }
+  (start, end)
 }
 
 // A run as a field book gives it.
@@ -151,13 +155,14 @@ pub fn Network.leave_out(edit self, from: Str, to: Str, observation: Observation
     }
   }
 
-  start = @find(from)
-  end = @find(to)
-  if start == end { fail Refusal.same_ends(from) }
-
+  (start, end) = @find_ends(from, to)
   run = @find_run(start, end, observation)
     else @find_run(end, start, observation.reversed())
     else fail Refusal.unknown_run(from, to)
+  @remove_run(run)
+}
+
+fn Network.remove_run(edit self, run: Id<Observation>) {
   _ = @starts.remove_member(run)
   _ = @ends.remove_member(run)
   _ = @runs.remove(run)
@@ -210,9 +215,7 @@ pub fn Network.retire(edit self, name: Str) fails Refusal {
       }
     }
 
-    _ = @starts.remove_member(run)
-    _ = @ends.remove_member(run)
-    _ = @runs.remove(run)
+    @remove_run(run)
   }
 
   _ = @marks.remove(mark)
