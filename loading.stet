@@ -4,7 +4,6 @@ pub module
 
 part loading_rows
 
-import arrays
 import csv
 import unicode
 import ./dittos
@@ -20,7 +19,7 @@ pub fn add_benchmarks(edit survey: Network, published_list: Str) fails BadInput 
 
   var extended = survey
   for Row { line, cells } in rows_of(published_list, ["name", "height_m"]) {
-    [name, height] = cells
+    [name, height] = cells else panic("a row has a cell for each column")
     if name.is_empty() { fail BadInput { line, problem: "the name is blank" } }
     published: Height? = if height.is_empty() {
       none
@@ -79,12 +78,12 @@ fn refused(line: Size, refusal: Refusal) -> BadInput {
 
 // The rows are left unread, so that a run that the network refuses is named ahead of a bad figure
 // in a later row.
-fn run_rows(field_book: Str) -> List<Row<5>> {
+fn run_rows(field_book: Str) -> List<Row> {
   rows_of(field_book, ["from", "to", "rise_m", "length_km", "order"])
 }
 
-fn read_run(row: Row<5>) -> BookedRun {
-  [from, to, rise, length, order] = row.cells
+fn read_run(row: Row) -> BookedRun {
+  [from, to, rise, length, order] = row.cells else panic("a row has a cell for each column")
   observation = Observation {
     rise: read_height(row.line, "rise_m", rise),
     length: read_length(row.line, length),

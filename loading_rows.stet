@@ -2,15 +2,15 @@
 part of loading
 
 // The cells are in the order that their columns were asked for.
-data Row<n> { line: Size, cells: [Text; n] }
+data Row { line: Size, cells: List<Text> }
 
 // `positions` has the place in a row of each column that's read. `is_ignored` has an item for
 // every column in the file.
-data Header<n> { positions: [Size; n], is_ignored: List<Bool> }
+data Header { positions: List<Size>, is_ignored: List<Bool> }
 
 // Returns each row's cells in these columns, trimmed. Any other columns are ignored.
-fn rows_of<n>(text: Str, columns: [Str; n]) -> List<Row<n>> {
-  var rows = List<Row<n>>()
+fn rows_of(text: Str, columns: [Str]) -> List<Row> {
+  var rows = List<Row>()
   {
     // A named reader would refuse a repeated name even in the columns that are ignored.
     var reader = csv.reader(text, ',')
@@ -34,11 +34,11 @@ fn next_filled_row(edit reader: csv.Reader) -> Bool {
   false
 }
 
-fn read_header<n>(reader: csv.Reader, columns: [Str; n]) -> Header<n> {
+fn read_header(reader: csv.Reader, columns: [Str]) -> Header {
   headings = reader.row.map(heading => unicode.trim(heading).lower_ascii())
   is_ignored = headings.map(heading => not columns.has(heading))
   refuse_dittos(reader, is_ignored)
-  positions = arrays.map(columns, column => position_of(reader.line, headings, column))
+  positions = columns.map(column => position_of(reader.line, headings, column))
   Header { positions, is_ignored }
 }
 
@@ -54,7 +54,7 @@ fn missing_column(line: Size, column: Str) -> BadInput {
   BadInput { line, problem: "there's no column named {column}" }
 }
 
-fn read_row<n>(reader: csv.Reader, header: Header<n>) -> Row<n> {
+fn read_row(reader: csv.Reader, header: Header) -> Row {
   refuse_dittos(reader, header.is_ignored)
 
   // A stray or a missing comma would move the later cells into the wrong columns.
@@ -62,7 +62,7 @@ fn read_row<n>(reader: csv.Reader, header: Header<n>) -> Row<n> {
     fail csv.ParseError { line: reader.line, kind: :wrong_cell_count }
   }
 
-  cells = arrays.map(header.positions, at => Text(unicode.trim(reader.row[at])))
+  cells = header.positions.map(at => Text(unicode.trim(reader.row[at])))
   Row { line: reader.line, cells }
 }
 
