@@ -230,7 +230,7 @@ fn part_of(positions: [Size], heights: [Precise]) -> Part {
   claim every at, mark in result.marks { mark.position == positions[at] }
 
   // Plain floats are ample here. The extra digits could only move a height that's half way between
-  // two micrometres, and so make a report differ from one that was printed before.
+  // two micrometres, where either is as near as the other.
   origin = heights[positions[0]].rough
   marks = positions.map(position => {
     micrometres = (heights[position].rough - origin).round().to_int(-(1 << 59), 1 << 59)
