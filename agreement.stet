@@ -1,209 +1,212 @@
 // Finds the largest set of published heights that agree with a shape, and judges each height by it.
 //
 // A shape has no height of its own, so it may be shifted up or down as a whole. Each published
-// height agrees with one range of shifts, and a largest set is where the most ranges overlap.
-// Everything here is in whole micrometres.
+// height agrees with one range of shifts, its band, and a largest set is where the most bands
+// overlap. Everything here is in whole micrometres.
 part agreement_proofs
 
 // This leaves room to add and subtract a few of them.
 pub type Offset = Int where -(1 << 60) <= it <= 1 << 60
 type Shift = Int where -(1 << 61) <= it <= 1 << 61
 
-// How a benchmark is tied to the shape. `offset` is its published height less its adjusted one.
-pub data Tie { offset: Offset, tolerance: u32 }
+// The shifts that a published height agrees with, which are those within `tolerance` of `offset`.
+// That's the published height less the one in the shape.
+pub data Band { offset: Offset, tolerance: u32 }
 
 pub type Verdict = confirmed | disturbed | unsettled
 
 // The rules, as the claims state them.
 
-pub spec fn fits(tie: Tie, shift: Int) -> Bool {
-  -tie.tolerance <= tie.offset - shift <= tie.tolerance
+pub spec fn allows(band: Band, shift: Int) -> Bool {
+  -band.tolerance <= band.offset - shift <= band.tolerance
 }
 
-pub spec fn support(ties: [Tie], shift: Int) -> Int { ties.count(tie => fits(tie, shift)) }
+pub spec fn support(bands: [Band], shift: Int) -> Int { bands.count(band => allows(band, shift)) }
 
-pub spec fn is_largest(ties: [Tie], shift: Int) -> Bool {
-  every other: Int { support(ties, other) <= support(ties, shift) }
+pub spec fn is_largest(bands: [Band], shift: Int) -> Bool {
+  every other: Int { support(bands, other) <= support(bands, shift) }
 }
 
 // True if no other largest set agrees at a lower shift.
-pub spec fn is_lowest(ties: [Tie], shift: Int) -> Bool {
+pub spec fn is_lowest(bands: [Band], shift: Int) -> Bool {
   every lower: Int {
-    if lower < shift and is_largest(ties, lower) {
-      every tie in ties { fits(tie, lower) == fits(tie, shift) }
+    if lower < shift and is_largest(bands, lower) {
+      every band in bands { allows(band, lower) == allows(band, shift) }
     }
   }
 }
 
-// True if `shift` is the middle, rounded down, of the range that all its agreeing ties allow.
-pub spec fn is_centered(ties: [Tie], shift: Int) -> Bool {
-  any first in ties {
-    any last in ties {
+// True if `shift` is the middle, rounded down, of the range that all its agreeing bands allow.
+pub spec fn is_centered(bands: [Band], shift: Int) -> Bool {
+  any first in bands {
+    any last in bands {
       low = first.offset - first.tolerance
       high = last.offset + last.tolerance
-      fits(first, shift)
-        and fits(last, shift)
+      allows(first, shift)
+        and allows(last, shift)
         and 0 <= (high - shift) - (shift - low) <= 1
-        and every tie in ties {
-          if fits(tie, shift) { fits(tie, low) and fits(tie, high) }
+        and every band in bands {
+          if allows(band, shift) { allows(band, low) and allows(band, high) }
         }
     }
   }
 }
 
 // Any height agrees with itself, so it takes two to confirm one.
-pub spec fn is_confirmed(ties: [Tie], tie: Tie) -> Bool {
+pub spec fn is_confirmed(bands: [Band], band: Band) -> Bool {
   every shift: Int {
-    if is_largest(ties, shift) { fits(tie, shift) and support(ties, shift) >= 2 }
+    if is_largest(bands, shift) { allows(band, shift) and support(bands, shift) >= 2 }
   }
 }
 
-pub spec fn is_disturbed(ties: [Tie], tie: Tie) -> Bool {
+pub spec fn is_disturbed(bands: [Band], band: Band) -> Bool {
   every shift: Int {
-    if is_largest(ties, shift) { not fits(tie, shift) }
+    if is_largest(bands, shift) { not allows(band, shift) }
   }
 }
 
-pub spec fn without(ties: [Tie], dropped: Int) -> [Tie] { ties[..dropped] + ties[dropped + 1..] }
-
-pub spec fn has_same_verdict(before: [Tie], after: [Tie], tie: Tie) -> Bool {
-  is_confirmed(after, tie) == is_confirmed(before, tie)
-    and is_disturbed(after, tie) == is_disturbed(before, tie)
+pub spec fn without(bands: [Band], dropped: Int) -> [Band] {
+  bands[..dropped] + bands[dropped + 1..]
 }
 
-pub spec fn dropping_changes_nothing(ties: [Tie], dropped: Int) -> Bool {
-  every at, tie in ties {
-    at == dropped or has_same_verdict(ties, without(ties, dropped), tie)
+pub spec fn has_same_verdict(before: [Band], after: [Band], band: Band) -> Bool {
+  is_confirmed(after, band) == is_confirmed(before, band)
+    and is_disturbed(after, band) == is_disturbed(before, band)
+}
+
+pub spec fn dropping_changes_nothing(bands: [Band], dropped: Int) -> Bool {
+  every at, band in bands {
+    at == dropped or has_same_verdict(bands, without(bands, dropped), band)
   }
 }
 
-fn Tie.lowest_shift(self) -> Shift { @offset - @tolerance }
-fn Tie.highest_shift(self) -> Shift { @offset + @tolerance }
+fn Band.lowest_shift(self) -> Shift { @offset - @tolerance }
+fn Band.highest_shift(self) -> Shift { @offset + @tolerance }
 
-fn Tie.agrees(self, shift: Shift) -> Bool {
-  claim result == fits(self, shift)
+fn Band.agrees(self, shift: Shift) -> Bool {
+  claim result == allows(self, shift)
 
   (@offset - shift).abs() <= @tolerance
 }
 
-// A shift, and how many ties agree with it.
+// A shift, and how many bands agree with it.
 data Candidate { shift: Shift, size: Size }
 
-// A shift can be lowered to the start of some tie's range without losing a tie, so those starts are
+// A shift can be lowered to the start of some band without losing a band, so those starts are
 // the only shifts to try.
-fn candidates_of(ties: [Tie]) -> List<Candidate> {
-  claim are_candidates(ties, result)
+fn candidates_of(bands: [Band]) -> List<Candidate> {
+  claim are_candidates(bands, result)
 
-  ties.map(tie => {
-    shift = tie.lowest_shift()
-    Candidate { shift, size: ties.count(other => other.agrees(shift)) }
+  bands.map(band => {
+    shift = band.lowest_shift()
+    Candidate { shift, size: bands.count(other => other.agrees(shift)) }
   })
 }
 
-// The sets that tie for largest, each as a shift that just its members agree with.
+// The largest sets, each as a shift that just its members agree with.
 data Leaders { size: Size, shifts: List<Shift> }
 
-fn leaders_of(ties: [Tie], candidates: [Candidate]) -> Leaders {
-  proved require ties.size > 0 and are_candidates(ties, candidates)
-  claim are_leaders(ties, result)
+fn leaders_of(bands: [Band], candidates: [Candidate]) -> Leaders {
+  proved require bands.size > 0 and are_candidates(bands, candidates)
+  claim are_leaders(bands, result)
 
-  size = candidates.map(candidate => candidate.size).max() else panic("there's a tie")
+  size = candidates.map(candidate => candidate.size).max() else panic("there's a band")
   shifts = candidates.filter(candidate => candidate.size == size).map(candidate => candidate.shift)
   leaders = Leaders { size, shifts }
-  proof largest_candidates_lead(ties, candidates, leaders)
+  proof largest_candidates_lead(bands, candidates, leaders)
   leaders
 }
 
-fn verdict_of(ties: [Tie], leaders: Leaders, tie: Tie) -> Verdict {
-  proved require are_leaders(ties, leaders) and ties.has(tie)
-  claim (result == :confirmed) == is_confirmed(ties, tie)
-  claim (result == :disturbed) == is_disturbed(ties, tie)
+fn verdict_of(bands: [Band], leaders: Leaders, band: Band) -> Verdict {
+  proved require are_leaders(bands, leaders) and bands.has(band)
+  claim (result == :confirmed) == is_confirmed(bands, band)
+  claim (result == :disturbed) == is_disturbed(bands, band)
 
-  if not leaders.shifts.any(shift => tie.agrees(shift)) { return :disturbed }
-  if leaders.size >= 2 and leaders.shifts.all(shift => tie.agrees(shift)) { return :confirmed }
+  if not leaders.shifts.any(shift => band.agrees(shift)) { return :disturbed }
+  if leaders.size >= 2 and leaders.shifts.all(shift => band.agrees(shift)) { return :confirmed }
   :unsettled
 }
 
 // Returns the shifts of the rivals: the sets that are one short of the largest, and have a
-// disturbed tie. If a confirmed tie outside one were dropped, that set would draw level with the
+// disturbed band. If a confirmed band outside one were dropped, that set would draw level with the
 // largest.
-fn rivals_of(ties: [Tie], candidates: [Candidate], leaders: Leaders) -> List<Shift> {
-  proved require are_candidates(ties, candidates) and are_leaders(ties, leaders)
-  claim lists_rivals(ties, leaders.size, result)
+fn rivals_of(bands: [Band], candidates: [Candidate], leaders: Leaders) -> List<Shift> {
+  proved require are_candidates(bands, candidates) and are_leaders(bands, leaders)
+  claim lists_rivals(bands, leaders.size, result)
 
-  disturbed = ties.filter(tie => verdict_of(ties, leaders, tie) == :disturbed)
-  prove every tie in disturbed { ties.has(tie) and is_disturbed(ties, tie) }
-  prove every tie in ties {
-    if is_disturbed(ties, tie) { disturbed.has(tie) }
+  disturbed = bands.filter(band => verdict_of(bands, leaders, band) == :disturbed)
+  prove every band in disturbed { bands.has(band) and is_disturbed(bands, band) }
+  prove every band in bands {
+    if is_disturbed(bands, band) { disturbed.has(band) }
   }
 
   var rivals = List<Shift>()
   for done, Candidate { shift, size } in candidates {
-    invariant lists_rival_candidates(ties, leaders.size, candidates[..done], rivals)
+    invariant lists_rival_candidates(bands, leaders.size, candidates[..done], rivals)
 
-    if size == leaders.size - 1 and disturbed.any(tie => tie.agrees(shift)) { rivals.push(shift) }
+    if size == leaders.size - 1 and disturbed.any(band => band.agrees(shift)) { rivals.push(shift) }
   }
 
-  proof candidates_cover_rivals(ties, candidates, leaders, rivals)
+  proof candidates_cover_rivals(bands, candidates, leaders, rivals)
   rivals
 }
 
-// Decides what dropping a confirmed tie would do, without searching again for each one.
-fn can_drop(ties: [Tie], leaders: Leaders, rivals: [Shift], at: Size) -> Bool {
-  proved require at < ties.size and is_confirmed(ties, ties[at])
-  proved require are_leaders(ties, leaders) and lists_rivals(ties, leaders.size, rivals)
-  claim result == dropping_changes_nothing(ties, at)
+// Decides what dropping a confirmed band would do, without searching again for each one.
+fn can_drop(bands: [Band], leaders: Leaders, rivals: [Shift], at: Size) -> Bool {
+  proved require at < bands.size and is_confirmed(bands, bands[at])
+  proved require are_leaders(bands, leaders) and lists_rivals(bands, leaders.size, rivals)
+  claim result == dropping_changes_nothing(bands, at)
 
-  proof effect_of_dropping(ties, leaders, at)
-  if not rivals.all(shift => ties[at].agrees(shift)) { return false }
+  proof effect_of_dropping(bands, leaders, at)
+  if not rivals.all(shift => bands[at].agrees(shift)) { return false }
   if leaders.size > 2 { return true }
 
-  // Half of a pair confirms nothing, so no other tie may be relying on this one.
-  for other, tie in ties {
-    if other != at and verdict_of(ties, leaders, tie) == :confirmed { return false }
+  // Half of a pair confirms nothing, so no other band may be relying on this one.
+  for other, band in bands {
+    if other != at and verdict_of(bands, leaders, band) == :confirmed { return false }
   }
 
   true
 }
 
-// Returns the middle of the range that's shared by all the ties that agree with `shift`. That
+// Returns the middle of the range that's shared by all the bands that agree with `shift`. That
 // leaves the most room between their residuals and their tolerances.
-fn centered(ties: [Tie], shift: Shift) -> Shift {
-  proved require is_largest(ties, shift)
-  claim is_within(ties, shift, result) and is_within(ties, result, shift)
-  claim is_centered(ties, result)
+fn centered(bands: [Band], shift: Shift) -> Shift {
+  proved require is_largest(bands, shift)
+  claim is_within(bands, shift, result) and is_within(bands, result, shift)
+  claim is_centered(bands, result)
 
-  members = ties.filter(tie => tie.agrees(shift))
-  low = members.map(tie => tie.lowest_shift()).max() else panic("a largest set has a member")
-  high = members.map(tie => tie.highest_shift()).min() else panic("a largest set has a member")
+  members = bands.filter(band => band.agrees(shift))
+  low = members.map(band => band.lowest_shift()).max() else panic("a largest set has a member")
+  high = members.map(band => band.highest_shift()).min() else panic("a largest set has a member")
   middle = (low + high).floor_div(2)
-  proof subset_is_no_larger(ties, shift, middle)
-  proof middle_is_centered(ties, middle, low, high)
+  proof subset_is_no_larger(bands, shift, middle)
+  proof middle_is_centered(bands, middle, low, high)
   middle
 }
 
 // `residual` is the published height less the shifted shape's.
 pub data Standing { verdict: Verdict, residual: Int, agrees: Bool, is_held: Bool }
 
-// The ties whose standing `agrees` are the agreeing set. If several sets tie for largest, it's the
+// The bands whose standing `agrees` are the agreeing set. If several sets are largest, it's the
 // one with the lowest shift.
 pub data Agreement { shift: Int, standings: List<Standing> }
 
-// Returns a standing for each tie, in the same order.
-pub fn search(ties: [Tie]) -> Agreement {
-  require ties.size > 0
-  claim result.standings.size == ties.size
-  claim is_largest(ties, result.shift)
-  claim is_lowest(ties, result.shift) and is_centered(ties, result.shift)
+// Returns a standing for each band, in the same order.
+pub fn search(bands: [Band]) -> Agreement {
+  require bands.size > 0
+  claim result.standings.size == bands.size
+  claim is_largest(bands, result.shift)
+  claim is_lowest(bands, result.shift) and is_centered(bands, result.shift)
   claim every at, standing in result.standings {
-    standing.residual == ties[at].offset - result.shift
-      and standing.agrees == (standing.residual.abs() <= ties[at].tolerance)
-      and (standing.verdict == :confirmed) == is_confirmed(ties, ties[at])
-      and (standing.verdict == :disturbed) == is_disturbed(ties, ties[at])
+    standing.residual == bands[at].offset - result.shift
+      and standing.agrees == (standing.residual.abs() <= bands[at].tolerance)
+      and (standing.verdict == :confirmed) == is_confirmed(bands, bands[at])
+      and (standing.verdict == :disturbed) == is_disturbed(bands, bands[at])
   }
 
   claim every at, standing in result.standings {
-    standing.is_held == (is_confirmed(ties, ties[at]) and dropping_changes_nothing(ties, at))
+    standing.is_held == (is_confirmed(bands, bands[at]) and dropping_changes_nothing(bands, at))
   }
 
   // Nobody is shown a residual that contradicts its verdict.
@@ -211,18 +214,18 @@ pub fn search(ties: [Tie]) -> Agreement {
     standing.verdict != if standing.agrees { :disturbed } else { :confirmed }
   }
 
-  candidates = candidates_of(ties)
-  leaders = leaders_of(ties, candidates)
-  rivals = rivals_of(ties, candidates, leaders)
+  candidates = candidates_of(bands)
+  leaders = leaders_of(bands, candidates)
+  rivals = rivals_of(bands, candidates, leaders)
   lowest = leaders.shifts.min() else panic("some set is largest")
-  shift = centered(ties, lowest)
-  proof lowest_leader_is_lowest(ties, leaders, lowest, shift)
+  shift = centered(bands, lowest)
+  proof lowest_leader_is_lowest(bands, leaders, lowest, shift)
 
-  standings = List.filled_by(ties.size, at => {
-    tie = ties[at]
-    verdict = verdict_of(ties, leaders, tie)
-    is_held = verdict == :confirmed and can_drop(ties, leaders, rivals, at)
-    Standing { verdict, residual: tie.offset - shift, agrees: tie.agrees(shift), is_held }
+  standings = List.filled_by(bands.size, at => {
+    band = bands[at]
+    verdict = verdict_of(bands, leaders, band)
+    is_held = verdict == :confirmed and can_drop(bands, leaders, rivals, at)
+    Standing { verdict, residual: band.offset - shift, agrees: band.agrees(shift), is_held }
   })
 
   Agreement { shift, standings }

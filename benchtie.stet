@@ -5,7 +5,7 @@ pub module
 part benchtie_proofs, benchtie_rules
 
 import ./adjustment { AdjustedMark, Adjustment }
-import ./agreement { Tie }
+import ./agreement { Band }
 import ./checking { CheckedRun }
 import ./loops
 import ./network { ListedMark, ListedRun, Listing, Network }
@@ -179,32 +179,32 @@ fn assess_part(
     shape.map(mark => uncompared(part, marks[mark.position], tolerances[mark.position]))
   spec blank = findings
 
-  // Each tie is kept with the position of its finding.
-  var tied = List<(Size, Tie)>()
+  // Each band is kept with the position of its finding.
+  var banded = List<(Size, Band)>()
   for at, mark in shape {
-    invariant tied.map(((_, tie)) => tie) == ties_of(shape[..at], marks, tolerances)
-    invariant every index, entry in tied {
+    invariant banded.map(((_, band)) => band) == bands_of(shape[..at], marks, tolerances)
+    invariant every index, entry in banded {
       entry.0 < at
-        and tie_of(shape[entry.0], marks, tolerances) == entry.1
-        and ties_of(shape[..entry.0], marks, tolerances).size == index
+        and band_of(shape[entry.0], marks, tolerances) == entry.1
+        and bands_of(shape[..entry.0], marks, tolerances).size == index
     }
 
     invariant every earlier in 0..at {
-      tie_of(shape[earlier], marks, tolerances) is none
-        or (tied.get(ties_of(shape[..earlier], marks, tolerances).size) is some(entry)
+      band_of(shape[earlier], marks, tolerances) is none
+        or (banded.get(bands_of(shape[..earlier], marks, tolerances).size) is some(entry)
           and entry.0 == earlier)
     }
 
     published = marks[mark.position].published else continue
     allowed = tolerances[mark.position] else continue
-    tied.push(
-      (at, Tie { offset: published.units - mark.micrometres, tolerance: u32(allowed.units) })
+    banded.push(
+      (at, Band { offset: published.units - mark.micrometres, tolerance: u32(allowed.units) })
     )
   }
 
-  if tied.is_empty() { return findings }
-  ties = tied.map(((_, tie)) => tie)
-  found = agreement.search(ties)
+  if banded.is_empty() { return findings }
+  bands = banded.map(((_, band)) => band)
+  found = agreement.search(bands)
   for at, mark in shape {
     invariant findings.size == shape.size
     invariant every k, finding in findings {
@@ -218,8 +218,8 @@ fn assess_part(
   }
 
   spec shifted = findings
-  if tied.size == 1 { return findings }
-  for index, (at, tie) in tied {
+  if banded.size == 1 { return findings }
+  for index, (at, band) in banded {
     invariant findings.size == shape.size
     invariant every k, finding in findings {
       finding.name == shifted[k].name
@@ -229,11 +229,11 @@ fn assess_part(
     }
 
     invariant every k, finding in findings {
-      tie_of(shape[k], marks, tolerances) is not none or finding == shifted[k]
+      band_of(shape[k], marks, tolerances) is not none or finding == shifted[k]
     }
 
     invariant every done in 0..index {
-      is_compared(findings[tied[done].0], ties, done, found.shift)
+      is_compared(findings[banded[done].0], bands, done, found.shift)
     }
 
     standing = found.standings[index]
@@ -241,7 +241,7 @@ fn assess_part(
     findings[at].is_held = standing.is_held
     findings[at].grounds = :compared(Comparison {
       residual: Millimetres.units(standing.residual),
-      tolerance: Millimetres.units(tie.tolerance),
+      tolerance: Millimetres.units(band.tolerance),
       is_in_agreeing_set: standing.agrees,
     })
   }

@@ -228,11 +228,11 @@ fn tolerance_in(survey: Network, at: Int) -> Tolerance? {
 
 test "a short tie tightens no tolerance, and changes none that a longer run gave" (
   sketch: Sketch,
-  ties: [ShortTie; 4],
+  short_ties: [ShortTie; 4],
 ) {
   var survey = sketch.network()
   survey.add_benchmark("RM", none)
-  for ShortTie { from, to, length, order } in ties {
+  for ShortTie { from, to, length, order } in short_ties {
     if to == from { continue }
     before = survey
     survey.add_run(name_at(from), to.map(name_at) else "RM", leveled(0, Length(length), order))

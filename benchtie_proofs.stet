@@ -26,8 +26,8 @@ proof fn names_line_up(findings: [Finding], marks: [ListedMark]) {
   )
 }
 
-// A mark's tie comes after those of the marks before it.
-proof fn ties_around(
+// A mark's band comes after those of the marks before it.
+proof fn bands_around(
   shape: [AdjustedMark],
   marks: [ListedMark],
   tolerances: [Tolerance?],
@@ -35,11 +35,11 @@ proof fn ties_around(
 ) {
   require 0 <= at < shape.size
 
-  spec earlier = ties_of(shape[..at], marks, tolerances)
-  spec later = ties_of(shape[at + 1..], marks, tolerances)
-  claim ties_of(shape, marks, tolerances)
-    == if tie_of(shape[at], marks, tolerances) is some(tie) {
-      earlier + [tie] + later
+  spec earlier = bands_of(shape[..at], marks, tolerances)
+  spec later = bands_of(shape[at + 1..], marks, tolerances)
+  claim bands_of(shape, marks, tolerances)
+    == if band_of(shape[at], marks, tolerances) is some(band) {
+      earlier + [band] + later
     } else {
       earlier + later
     }
@@ -56,6 +56,6 @@ proof fn judged_findings_are_borne_out(
   claim every finding in findings { is_borne_out(finding) }
 
   prove every at, finding in findings { is_borne_out(finding) } by {
-    ties_around(shape, marks, tolerances, at)
+    bands_around(shape, marks, tolerances, at)
   }
 }

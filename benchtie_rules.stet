@@ -70,28 +70,28 @@ spec fn tolerances_of(listing: Listing, rule: readonly fn(Order) -> Factor) -> [
   })
 }
 
-// A mark is tied to the shape if it has both a published height and a tolerance.
-spec fn tie_of(mark: AdjustedMark, marks: [ListedMark], tolerances: [Tolerance?]) -> Tie? {
+// A mark has a band if it has both a published height and a tolerance.
+spec fn band_of(mark: AdjustedMark, marks: [ListedMark], tolerances: [Tolerance?]) -> Band? {
   published = try (try marks.get(mark.position)).published
   allowed = try try tolerances.get(mark.position)
-  Tie { offset: published.units - mark.micrometres, tolerance: u32(allowed.units) }
+  Band { offset: published.units - mark.micrometres, tolerance: u32(allowed.units) }
 }
 
-spec fn ties_of(shape: [AdjustedMark], marks: [ListedMark], tolerances: [Tolerance?]) -> [Tie] {
-  shape.filter_map(mark => tie_of(mark, marks, tolerances))
+spec fn bands_of(shape: [AdjustedMark], marks: [ListedMark], tolerances: [Tolerance?]) -> [Band] {
+  shape.filter_map(mark => band_of(mark, marks, tolerances))
 }
 
-// True if a finding has the figures and the verdict of the tie at `index`.
-spec fn is_compared(finding: Finding, ties: [Tie], index: Int, shift: Int) -> Bool {
-  tie = ties.get(index) else return false
+// True if a finding has the figures and the verdict of the band at `index`.
+spec fn is_compared(finding: Finding, bands: [Band], index: Int, shift: Int) -> Bool {
+  band = bands.get(index) else return false
   finding.grounds is :compared(comparison)
-    and comparison.residual.units == tie.offset - shift
-    and comparison.tolerance.units == tie.tolerance
-    and comparison.is_in_agreeing_set == agreement.fits(tie, shift)
-    and (finding.verdict == :confirmed) == agreement.is_confirmed(ties, tie)
-    and (finding.verdict == :disturbed) == agreement.is_disturbed(ties, tie)
+    and comparison.residual.units == band.offset - shift
+    and comparison.tolerance.units == band.tolerance
+    and comparison.is_in_agreeing_set == agreement.allows(band, shift)
+    and (finding.verdict == :confirmed) == agreement.is_confirmed(bands, band)
+    and (finding.verdict == :disturbed) == agreement.is_disturbed(bands, band)
     and finding.is_held
-      == (agreement.is_confirmed(ties, tie) and agreement.dropping_changes_nothing(ties, index))
+      == (agreement.is_confirmed(bands, band) and agreement.dropping_changes_nothing(bands, index))
 }
 
 // True if a finding is unsettled, and gives the first thing that's lacking as the reason.
@@ -128,22 +128,22 @@ spec fn judges(
   tolerances: [Tolerance?],
 ) -> Bool {
   if shape.size == 0 or findings.size != shape.size { return false }
-  ties = ties_of(shape, marks, tolerances)
+  bands = bands_of(shape, marks, tolerances)
   shift = (findings[0].adjusted else 0).units - shape[0].micrometres
-  (ties.size == 0
-      or (agreement.is_largest(ties, shift)
-        and agreement.is_lowest(ties, shift)
-        and agreement.is_centered(ties, shift)))
+  (bands.size == 0
+      or (agreement.is_largest(bands, shift)
+        and agreement.is_lowest(bands, shift)
+        and agreement.is_centered(bands, shift)))
     and (every at, mark in shape {
       if findings[at].adjusted is some(height) {
-        ties.size > 0 and height.units == mark.micrometres + shift
+        bands.size > 0 and height.units == mark.micrometres + shift
       } else {
-        ties.size == 0
+        bands.size == 0
       }
     })
     and every at, mark in shape {
-      if ties.size >= 2 and tie_of(mark, marks, tolerances) is not none {
-        is_compared(findings[at], ties, ties_of(shape[..at], marks, tolerances).size, shift)
+      if bands.size >= 2 and band_of(mark, marks, tolerances) is not none {
+        is_compared(findings[at], bands, bands_of(shape[..at], marks, tolerances).size, shift)
       } else {
         is_uncompared(findings[at], tolerances.get(mark.position) is some(some(_)))
       }
@@ -217,20 +217,20 @@ internal proof fn a_held_height_can_be_withdrawn(
   require judges(after, shape, remaining, tolerances)
   claim every at in 0..shape.size { at == held or after[at].verdict == before[at].verdict }
 
-  ties = ties_of(shape, marks, tolerances)
-  index = ties_of(shape[..held], marks, tolerances).size
-  prove ties_of(shape[..held], remaining, tolerances) == ties_of(shape[..held], marks, tolerances)
-  prove ties_of(shape[held + 1..], remaining, tolerances)
-    == ties_of(shape[held + 1..], marks, tolerances)
-  ties_around(shape, remaining, tolerances, held)
-  rest = ties_of(shape, remaining, tolerances)
-  prove rest == agreement.without(ties, index)
+  bands = bands_of(shape, marks, tolerances)
+  index = bands_of(shape[..held], marks, tolerances).size
+  prove bands_of(shape[..held], remaining, tolerances) == bands_of(shape[..held], marks, tolerances)
+  prove bands_of(shape[held + 1..], remaining, tolerances)
+    == bands_of(shape[held + 1..], marks, tolerances)
+  bands_around(shape, remaining, tolerances, held)
+  rest = bands_of(shape, remaining, tolerances)
+  prove rest == agreement.without(bands, index)
   prove every at in 0..shape.size { at == held or after[at].verdict == before[at].verdict } by {
-    if at != held and tie_of(shape[at], marks, tolerances) is some(tie) {
-      ties_around(shape, remaining, tolerances, at)
-      prove rest[ties_of(shape[..at], remaining, tolerances).size] == tie
-      prove agreement.has_same_verdict(ties, rest, tie)
-      if rest.size == 1 { agreement.a_lone_tie_is_unsettled(rest) }
+    if at != held and band_of(shape[at], marks, tolerances) is some(band) {
+      bands_around(shape, remaining, tolerances, at)
+      prove rest[bands_of(shape[..at], remaining, tolerances).size] == band
+      prove agreement.has_same_verdict(bands, rest, band)
+      if rest.size == 1 { agreement.a_lone_band_is_unsettled(rest) }
     }
   }
 }

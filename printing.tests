@@ -6,7 +6,7 @@ import ./network { Network }
 import ./surveys { level_line, leveled, name_at }
 import ./tolerance { Height, Length, standard_rule }
 
-test "each unsettled mark says why, and a tie for largest is pointed out" {
+test "each unsettled mark says why, and a contested part is pointed out" {
   var survey = level_line([10, 10.006, 10.012, none, 1, 2])
   survey.retire("E")
   survey.add_benchmark("G\u{1b}", none)
@@ -25,7 +25,7 @@ test "each unsettled mark says why, and a tie for largest is pointed out" {
     """
 }
 
-test "a lone height isn't called a tie" {
+test "a lone height isn't called contested" {
   text = report_text(assess(level_line([10, none]), standard_rule))
   expect text.contains("unsettled: no other height in its part\n")
   expect text.ends_with("0 confirmed, 0 disturbed, 2 unsettled; 0 held fixed\n")
@@ -39,17 +39,21 @@ fn cut_off_line(part: Int) -> Text {
   "Part {part} is joined to no other part, so its marks are confirmed only against each other."
 }
 
-test "each part whose sets tie is pointed out once, and no other" {
-  is_tied = [each(false, true), each(false, true), each(false, true)]
+test "each contested part is pointed out once, and no other" {
+  is_contested = [each(false, true), each(false, true), each(false, true)]
 
   // Three pairs, once the marks between them are retired.
-  var survey = level_line(is_tied.flat_map(tied => [some(10), if tied { 11 } else { 10 }, none]))
+  var survey = level_line(is_contested.flat_map(contested => [
+    some(10),
+    if contested { 11 } else { 10 },
+    none,
+  ]))
   for name in ["C", "F", "I"] { survey.retire(name) }
 
   lines = report_text(assess(survey, standard_rule)).lines()
   expect lines[9..].map(line => Text(line))
-    == [1, 2, 3].filter(part => is_tied[part - 1]).map(warning)
-      + [1, 2, 3].filter(part => not is_tied[part - 1]).map(cut_off_line)
+    == [1, 2, 3].filter(part => is_contested[part - 1]).map(warning)
+      + [1, 2, 3].filter(part => not is_contested[part - 1]).map(cut_off_line)
 }
 
 fn doubt_line(part: Int) -> Text {
