@@ -5,7 +5,7 @@ pub module
 part benchtie_proofs, benchtie_rules
 
 import ./adjustment { AdjustedMark, Adjustment }
-import ./agreement { Band }
+import ./agreement { Agreement, Band, Standing }
 import ./checking { CheckedRun }
 import ./loops
 import ./network { ListedMark, ListedRun, Listing, Network }
@@ -164,6 +164,7 @@ fn mark_tolerances(listing: Listing, rule: readonly fn(Order) -> Factor) -> List
   List.filled_by(listing.marks.size, position => tightest[position] else loosest_short[position])
 }
 
+// Returns a finding for each mark of one part's shape, in the same order.
 fn assess_part(
   part: Size,
   shape: [AdjustedMark],
@@ -175,82 +176,74 @@ fn assess_part(
   claim are_findings_on(result, part, shape, marks)
   claim judges(result, shape, marks, tolerances)
 
-  var findings =
-    shape.map(mark => uncompared(part, marks[mark.position], tolerances[mark.position]))
-  spec blank = findings
-
-  // Each band is kept with the position of its finding.
-  var banded = List<(Size, Band)>()
-  for at, mark in shape {
-    invariant banded.map(((_, band)) => band) == bands_of(shape[..at], marks, tolerances)
-    invariant every index, entry in banded {
-      entry.0 < at
-        and band_of(shape[entry.0], marks, tolerances) == entry.1
-        and bands_of(shape[..entry.0], marks, tolerances).size == index
-    }
-
-    invariant every earlier in 0..at {
-      band_of(shape[earlier], marks, tolerances) is none
-        or (banded.get(bands_of(shape[..earlier], marks, tolerances).size) is some(entry)
-          and entry.0 == earlier)
-    }
-
-    published = marks[mark.position].published else continue
-    allowed = tolerances[mark.position] else continue
-    banded.push(
-      (at, Band { offset: published.units - mark.micrometres, tolerance: u32(allowed.units) })
+  bands = shape.filter_map(mark => band_for(mark, marks[mark.position], tolerances[mark.position]))
+  prove bands == bands_of(shape, marks, tolerances)
+  if bands.is_empty() {
+    return shape.map(
+      mark => uncompared(part, marks[mark.position], none, tolerances[mark.position])
     )
   }
 
-  if banded.is_empty() { return findings }
-  bands = banded.map(((_, band)) => band)
-  found = agreement.search(bands)
+  Agreement { shift, standings } = agreement.search(bands)
+  var findings = List<Finding>(), next_band = 0
   for at, mark in shape {
-    invariant findings.size == shape.size
-    invariant every k, finding in findings {
-      finding == Finding { ..blank[k], adjusted: finding.adjusted }
-        and (k >= at
-          or (finding.adjusted is some(height)
-            and height.units == shape[k].micrometres + found.shift))
+    invariant are_findings_on(findings, part, shape[..at], marks)
+    invariant bands.size < 2 or next_band == bands_of(shape[..at], marks, tolerances).size
+    invariant every done, finding in findings {
+      finding.adjusted is some(height) and height.units == shape[done].micrometres + shift
     }
 
-    findings[at].adjusted = Metres.units(mark.micrometres + found.shift)
-  }
-
-  spec shifted = findings
-  if banded.size == 1 { return findings }
-  for index, (at, band) in banded {
-    invariant findings.size == shape.size
-    invariant every k, finding in findings {
-      finding.name == shifted[k].name
-        and finding.part == part
-        and finding.published == shifted[k].published
-        and finding.adjusted == shifted[k].adjusted
+    invariant every done, finding in findings {
+      if bands.size >= 2 and band_of(shape[done], marks, tolerances) is not none {
+        is_compared(finding, bands, bands_of(shape[..done], marks, tolerances).size, shift)
+      } else {
+        is_uncompared(finding, tolerances[shape[done].position] is not none)
+      }
     }
 
-    invariant every k, finding in findings {
-      band_of(shape[k], marks, tolerances) is not none or finding == shifted[k]
-    }
+    proof bands_around(shape, marks, tolerances, at)
+    (listed, allowed) = (marks[mark.position], tolerances[mark.position])
+    adjusted = Metres.units(mark.micrometres + shift)
 
-    invariant every done in 0..index {
-      is_compared(findings[banded[done].0], bands, done, found.shift)
+    // A lone height places the shape, but has nothing to be compared with.
+    if bands.size >= 2 and band_for(mark, listed, allowed) is some(band) {
+      findings.push(compared(part, listed, adjusted, band, standings[next_band]))
+      next_band += 1
+    } else {
+      findings.push(uncompared(part, listed, adjusted, allowed))
     }
-
-    standing = found.standings[index]
-    findings[at].verdict = standing.verdict
-    findings[at].is_held = standing.is_held
-    findings[at].grounds = :compared(Comparison {
-      residual: Millimetres.units(standing.residual),
-      tolerance: Millimetres.units(band.tolerance),
-      is_in_agreeing_set: standing.agrees,
-    })
   }
 
   findings
 }
 
-// Returns the finding that a mark keeps unless its height can be compared with another.
-fn uncompared(part: Size, mark: ListedMark, allowed: Tolerance?) -> Finding {
+// It's none if the mark has no published height, or no run to give it a tolerance.
+fn band_for(mark: AdjustedMark, listed: ListedMark, allowed: Tolerance?) -> Band? {
+  Band {
+    offset: (try listed.published).units - mark.micrometres,
+    tolerance: u32((try allowed).units),
+  }
+}
+
+fn compared(
+  part: Size,
+  mark: ListedMark,
+  adjusted: Metres,
+  band: Band,
+  standing: Standing,
+) -> Finding {
+  ListedMark { name, published } = mark
+  Standing { verdict, residual, agrees, is_held } = standing
+  comparison = Comparison {
+    residual: Millimetres.units(residual),
+    tolerance: Millimetres.units(band.tolerance),
+    is_in_agreeing_set: agrees,
+  }
+
+  Finding { name, part, published, adjusted, verdict, is_held, grounds: :compared(comparison) }
+}
+
+fn uncompared(part: Size, mark: ListedMark, adjusted: Metres?, allowed: Tolerance?) -> Finding {
   ListedMark { name, published } = mark
   grounds: Grounds = if published is none {
     :no_height
@@ -260,5 +253,5 @@ fn uncompared(part: Size, mark: ListedMark, allowed: Tolerance?) -> Finding {
     :no_other_height
   }
 
-  Finding { name, part, published, adjusted: none, verdict: :unsettled, is_held: false, grounds }
+  Finding { name, part, published, adjusted, verdict: :unsettled, is_held: false, grounds }
 }
