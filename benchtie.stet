@@ -186,6 +186,7 @@ fn assess_part(
 
   Agreement { shift, standings } = agreement.search(bands)
   var findings = List<Finding>(), next_band = 0
+  findings.reserve(shape.size)
   for at, mark in shape {
     invariant are_findings_on(findings, part, shape[..at], marks)
     invariant bands.size < 2 or next_band == bands_of(shape[..at], marks, tolerances).size
@@ -219,10 +220,8 @@ fn assess_part(
 
 // It's none if the mark has no published height, or no run to give it a tolerance.
 fn band_for(mark: AdjustedMark, listed: ListedMark, allowed: Tolerance?) -> Band? {
-  Band {
-    offset: (try listed.published).units - mark.micrometres,
-    tolerance: u32((try allowed).units),
-  }
+  (some(published), some(limit)) = (listed.published, allowed) else return none
+  Band { offset: published.units - mark.micrometres, tolerance: u32(limit.units) }
 }
 
 fn compared(

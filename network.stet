@@ -108,7 +108,7 @@ fn Network.find_ends(self, from: Str, to: Str) -> (Id<Benchmark>, Id<Benchmark>)
 }
 
 // A run as a field book gives it.
-internal data BookedRun { from: Str, to: Str, observation: Observation }
+internal data BookedRun { from: Text, to: Text, observation: Observation }
 
 // True if each of these runs is there, and was led the same way.
 internal fn Network.has_all(self, booked: [BookedRun]) -> Bool {

@@ -16,20 +16,15 @@ pub fn report_text(report: Report, all_runs: Bool = false) -> Text {
   header: List<Text> = [
     "Benchmark", "Part", "Published m", "Adjusted m", "Residual mm", "Tolerance mm", "Verdict",
   ]
-  table = unicode.format_table([header] + findings.map(row_of), [
-    :left,
-    :right,
-    :right,
-    :right,
-    :right,
-    :right,
-    :left,
-  ])
+  rows = findings.map(each => row_of(each, :report))
+  var text =
+    unicode.format_table([header] + rows, [:left, :right, :right, :right, :right, :right, :left])
 
   counts =
     Verdict.all.map(verdict => "{findings.count(each => each.verdict == verdict)} {verdict.name}")
   held = findings.count(each => each.is_held)
-  "{table}\n{counts.join(", ")}; {held} held fixed\n{after_counts(report, all_runs)}"
+  text.add("\n{counts.join(", ")}; {held} held fixed\n")
+  text + after_counts(report, all_runs)
 }
 
 // Returns what the report says after its counts, which is empty if there's nothing to warn of.
@@ -117,15 +112,43 @@ fn row_of_run(run: CheckedRun) -> List<Text> {
   ]
 }
 
-fn row_of(finding: Finding) -> List<Text> {
-  var cells = first_cells(finding, :report)
-  cells.push(verdict_text(finding))
-  cells
+// How the report and the CSV differ in writing a figure that's absent, or one that's above zero.
+table Notation | absent: Str | plus: Str {
+  report       | "-"         | "+"
+  csv          | ""          | ""
+}
+
+fn Notation.height(self, height: Metres?) -> Text {
+  if height is some(metres) { "{metres}" } else { @absent }
+}
+
+fn Notation.signed(self, figure: Millimetres) -> Text {
+  if figure > 0 { "{@plus}{figure}" } else { "{figure}" }
+}
+
+// Returns a benchmark's row of the report, or its row of the CSV as far as its verdict.
+fn row_of(finding: Finding, notation: Notation) -> List<Text> {
+  (residual, allowed): (Text, Text) = if finding.grounds is :compared(comparison) {
+    (notation.signed(comparison.residual), "{comparison.tolerance}")
+  } else {
+    (notation.absent, notation.absent)
+  }
+
+  [
+    if notation == :csv { csv_name(finding.name) } else { finding.name },
+    "{finding.part}",
+    notation.height(finding.published),
+    notation.height(finding.adjusted),
+    residual,
+    allowed,
+    if notation == :csv { finding.verdict.name } else { verdict_text(finding) },
+  ]
 }
 
 fn verdict_text(finding: Finding) -> Text {
-  status = status_text(Status { verdict: finding.verdict, is_held: finding.is_held })
-  if not finding.is_held and remark(finding) is some(words) { "{status}: {words}" } else { status }
+  Finding { verdict, is_held, .. } = finding
+  if not is_held and remark(finding) is some(words) { return "{verdict.name}: {words}" }
+  status_text(Status { verdict, is_held })
 }
 
 fn status_text(status: Status) -> Text {
@@ -144,47 +167,19 @@ fn remark(finding: Finding) -> Str? {
   }
 }
 
-// How the report and the CSV differ in writing a figure that's absent, or one that's above zero.
-table Notation | absent: Str | plus: Str {
-  report       | "-"         | "+"
-  csv          | ""          | ""
-}
-
-fn Notation.height(self, height: Metres?) -> Text {
-  if height is some(metres) { "{metres}" } else { @absent }
-}
-
-fn Notation.signed(self, figure: Millimetres) -> Text {
-  if figure > 0 { "{@plus}{figure}" } else { "{figure}" }
-}
-
-// Returns the cells that come before a benchmark's verdict, in the report and in the CSV alike.
-fn first_cells(finding: Finding, notation: Notation) -> List<Text> {
-  (residual, allowed): (Text, Text) = if finding.grounds is :compared(comparison) {
-    (notation.signed(comparison.residual), "{comparison.tolerance}")
-  } else {
-    (notation.absent, notation.absent)
-  }
-
-  [
-    if notation == :csv { csv_name(finding.name) } else { finding.name },
-    "{finding.part}",
-    notation.height(finding.published),
-    notation.height(finding.adjusted),
-    residual,
-    allowed,
-  ]
-}
-
 const csv_header = "name,part,height_m,adjusted_m,residual_mm,tolerance_mm,verdict,held,remark\n"
 
 // Returns a header and a row for each benchmark, which `loading` can read as a published list.
 // It has no room for warnings, so show `warnings_text` along with it.
-pub fn csv_text(report: Report) -> Text { csv_header + report.findings.map(csv_row).join("") }
+pub fn csv_text(report: Report) -> Text {
+  var text = Text(csv_header)
+  for finding in report.findings {
+    for cell in row_of(finding, :csv) { text.add("{cell},") }
+    held = if finding.is_held { "yes" } else { "no" }
+    text.add("{held},{remark(finding) else ""}\n")
+  }
 
-fn csv_row(finding: Finding) -> Text {
-  held = if finding.is_held { "yes" } else { "no" }
-  "{first_cells(finding, :csv).join(",")},{finding.verdict.name},{held},{remark(finding) else ""}\n"
+  text
 }
 
 // A `csv.Writer` would also quote a name that starts with a byte-order mark.
